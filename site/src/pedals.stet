@@ -1,0 +1,48 @@
+// A knee lever does the same job as a floor pedal, so the rules call them all pedals.
+pub table Pedal | letter: Str | is_lever: Bool {
+  a             | "A"         | false
+  b             | "B"         | false
+  c             | "C"         | false
+  d             | "D"         | true
+  e             | "E"         | true
+  f             | "F"         | true
+  g             | "G"         | true
+  v             | "V"         | true
+}
+
+pub const pedal_count = 8
+
+pub fn Pedal.title(self) -> Text {
+  if @is_lever { "Lever {@letter}" } else { "Pedal {@letter}" }
+}
+
+fn Pedal.bit(self) -> u8 { u8(1) << Int(self) }
+
+// The pedals that are down together. Each has a bit, so counting to 255 tries every combination.
+pub data Pedals { bits: u8 = 0 }
+
+pub fn Pedals.has(self, pedal: Pedal) -> Bool { (@bits & pedal.bit()) != 0 }
+
+pub fn Pedals.plus(self, pedal: Pedal) -> Pedals {
+  claim every other: Pedal { result.has(other) == (other == pedal or @has(other)) }
+
+  Pedals { bits: @bits | pedal.bit() }
+}
+
+pub fn Pedals.minus(self, pedal: Pedal) -> Pedals {
+  claim every other: Pedal { result.has(other) == (other != pedal and @has(other)) }
+
+  Pedals { bits: @bits & ~pedal.bit() }
+}
+
+pub fn Pedals.new(down: [Pedal]) -> Pedals {
+  var pedals = Pedals {}
+  for pedal in down { pedals = pedals.plus(pedal) }
+  pedals
+}
+
+pub fn Pedals.list(self) -> List<Pedal> { Pedal.all.filter(pedal => @has(pedal)) }
+
+expect Pedal.all.size == pedal_count
+expect Pedals([:v, :a, :a]).list() == [:a, :v]
+expect Pedals([:a, :b]).minus(:a).minus(:c).list() == [:b]
