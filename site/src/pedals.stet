@@ -11,6 +11,7 @@ pub table Pedal | letter: Str | is_lever: Bool {
 }
 
 pub const pedal_count = 8
+pub const combination_count = 1 << pedal_count
 
 pub fn Pedal.title(self) -> Text {
   if @is_lever { "Lever {@letter}" } else { "Pedal {@letter}" }
@@ -42,6 +43,15 @@ pub fn Pedals.new(down: [Pedal]) -> Pedals {
 }
 
 pub fn Pedals.list(self) -> List<Pedal> { Pedal.all.filter(pedal => @has(pedal)) }
+
+pub fn Pedals.is_within(self, other: Pedals) -> Bool { (@bits & other.bits) == @bits }
+
+pub fn Pedals.except(self, other: Pedals) -> Pedals { Pedals { bits: @bits & ~other.bits } }
+
+// Returns how many pedals have to be pressed or released to get from these to the others.
+pub fn Pedals.changes_to(self, other: Pedals) -> Int {
+  Pedal.all.count(pedal => @has(pedal) != other.has(pedal))
+}
 
 expect Pedal.all.size == pedal_count
 expect Pedals([:v, :a, :a]).list() == [:a, :v]

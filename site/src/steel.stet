@@ -9,6 +9,8 @@ pub const ring_ms = 15_000
 // At fret 0 the bar is at the nut, and the strings are open.
 pub type Fret = Int where 0 <= it <= last_fret
 
+pub const all_frets: List<Fret> = List.filled_by(last_fret + 1, fret => Fret(fret))
+
 // The frets are only painted on, so the bar's place is in cents, which are hundredths of a fret.
 pub type BarPosition = Int where 0 <= it <= last_fret * cents_per_fret
 
