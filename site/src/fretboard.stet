@@ -1,0 +1,71 @@
+import ./frets
+import ./player
+import ./steel { Fret, all_frets, cents_per_fret, last_fret }
+
+// Old Nashville steels mark their frets with the suits from a deck of cards.
+table inlay(fret: Fret) -> Str {
+  3 or 15  => "♣"
+  5 or 17  => "♦"
+  7 or 19  => "♠"
+  9 or 21  => "♥"
+  12 or 24 => "★"
+  else     => ""
+}
+
+pub view Fretboard() {
+  // This is the pointer that has the bar, so that a second finger can't snatch it.
+  var holder: Int? = none
+
+  fn grab(event: PointerEvent) {
+    if event.button != 0 or @holder is not none { return }
+    @holder = event.id
+    drag(event)
+  }
+
+  fn drag(event: PointerEvent) {
+    if @holder == event.id { player.move_bar(frets.bar_at(event.x / event.width)) }
+  }
+
+  fn let_go(event: PointerEvent) {
+    if @holder != event.id { return }
+    @holder = none
+    player.step_bar(0)
+  }
+
+  <div
+    class="fretboard"
+    class.held={@holder is not none}
+    role="slider"
+    tabindex="0"
+    aria-label="Bar"
+    aria-valuemin="0"
+    aria-valuemax={last_fret}
+    aria-valuenow={player.guitar.nearest_fret()}
+    on.pointerdown={grab(event)}
+    on.pointermove={drag(event)}
+    on.pointerup={let_go(event)}
+    on.pointercancel={let_go(event)}
+  >
+    for fret in all_frets { <FretLine fret={fret}/> }
+    <div class="bar" style.left="{frets.percent_at(player.guitar.bar)}%"></div>
+  </div>
+}
+
+view FretLine(fret: Fret) {
+  cents = fret * cents_per_fret
+  is_marked = not inlay(fret).is_empty()
+
+  <div
+    class="fret"
+    class.marked={is_marked}
+    class.under-bar={fret == player.guitar.nearest_fret()}
+    style.left="{frets.percent_at(cents)}%"
+  >
+    <span>"{fret}"</span>
+  </div>
+  if is_marked {
+    <span class="inlay" style.left="{frets.percent_at(cents - cents_per_fret / 2)}%">
+      {inlay(fret)}
+    </span>
+  }
+}

@@ -1,0 +1,44 @@
+// The guitar that's being played, and all that a hand or a foot can do to it.
+import ./copedent { StringNumber, all_strings }
+import ./setup
+import ./steel { BarPosition, Steel, cents_per_fret, last_fret }
+
+// With no pedals down, this is a G chord.
+const first_fret = 3
+
+pub var guitar = Steel(first_fret)
+
+pub live ringing = @guitar.ringing()
+pub live heard = @guitar.heard(setup.copedent)
+
+pub fn pick(strings: [StringNumber]) {
+  for string in strings { @guitar.pick(string) }
+}
+
+pub fn mute(strings: [StringNumber]) {
+  for string in strings { @guitar.mute(string) }
+}
+
+pub fn mute_all_but(kept: [StringNumber]) {
+  mute(all_strings.filter(string => not kept.has(string)))
+}
+
+pub fn move_bar(bar: BarPosition) { @guitar.move_bar(bar) }
+
+// Moves the bar by whole frets, as far as the ends of the neck.
+pub fn step_bar(frets: Int) {
+  move_bar((@guitar.nearest_fret() + frets).clamp(0, last_fret) * cents_per_fret)
+}
+
+task die_away {
+  run while not @ringing.is_empty()
+
+  // A hidden tab's timers run late, so this goes by the time that has really passed.
+  var before = Clock.monotonic()
+  loop {
+    await sleep(100ms)
+    now = Clock.monotonic()
+    @guitar.fade((now - before).ms())
+    before = now
+  }
+}

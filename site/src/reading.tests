@@ -1,0 +1,18 @@
+// Reads the page back, for the tests of each of its parts.
+import test_tabs { BrowserTab, css }
+
+pub fn chord(tab: BrowserTab) -> Text { tab.texts(css(".symbol")).join("") }
+
+pub fn position(tab: BrowserTab) -> Text { tab.texts(css(".position")).join("") }
+
+pub fn ringing_notes(tab: BrowserTab) -> Text { tab.texts(css(".pick .note")).join(" ") }
+
+pub fn press_each(tab: BrowserTab, keys: Str) {
+  for key in keys.split(' ') { tab.press(key) }
+}
+
+// Moves the pointer to the line that's drawn for a fret, or some pixels to its right.
+pub fn point_at_fret(tab: BrowserTab, fret: Int, beyond: F64 = 0.0) {
+  line = tab.bounding_boxes(css(".fret"))[fret]
+  tab.point_at("Bar", line.x - tab.bounding_box("Bar").x + beyond, 50.0)
+}

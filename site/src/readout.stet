@@ -1,0 +1,27 @@
+// The name of whatever is ringing.
+import ./naming
+import ./notes
+import ./player
+
+pub live named = naming.of(player.heard)
+
+live position = {
+  cents = player.guitar.cents_off_fret()
+  fret = "Fret {player.guitar.nearest_fret()}"
+  if cents == 0 { fret } else { "{fret} {notes.signed(cents)}¢" }
+}
+
+pub view Readout() {
+  <div class="readout">
+    <div role="status">
+      if not @named.symbol.is_empty() { <p class="symbol">{@named.symbol}</p> }
+      <p class="words">
+        {@named.words}
+        if not @named.other_names.is_empty() {
+          ", or {@named.other_names.map(chord => chord.symbol()).join(", ")}"
+        }
+      </p>
+    </div>
+    <p class="position">{@position}</p>
+  </div>
+}
