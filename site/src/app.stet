@@ -1,9 +1,10 @@
 import ./guitar { Guitar }
 import ./keyboard
+import ./pedalboard { Grips, Pedalboard }
 import ./readout { Readout }
 
 view Page() {
-  <main class="porch dark" on.keydown={keyboard.key_down(event)}>
+  <main class="porch dark" on.keydown={keyboard.key_down(event)} on.keyup={keyboard.key_up(event)}>
     <header class="masthead">
       <hgroup>
         <h1>"Pedal Steel Porch"</h1>
@@ -12,7 +13,9 @@ view Page() {
     </header>
     <div class="stage">
       <Readout/>
+      <Grips/>
       <Guitar/>
+      <Pedalboard/>
     </div>
   </main>
 }

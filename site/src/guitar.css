@@ -80,6 +80,7 @@
 .pick kbd { padding: 2px 0; font-size: 0.72rem; line-height: 1 }
 .pick:hover kbd, .pick:has(.note) kbd { background: var(--string); color: var(--ink) }
 .note { color: var(--string) }
+.bend { grid-column: 3; padding: 2px 0; border-radius: 8px; background: var(--bend); color: var(--ink); font-size: 0.72rem; font-weight: 700 }
 
 @media (width < 700px) {
   .guitar { --row: 25px; --labels: 84px; grid-template-columns: 6px 1fr calc(var(--labels) + 6px); border-inline-width: 3px }

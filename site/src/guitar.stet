@@ -33,6 +33,7 @@ pub view Guitar() {
 // The end of one string. A press picks it, and a drag from there strums its neighbors.
 view Pick(string: StringNumber) {
   var last_picked: StringNumber? = none
+  live bend = setup.copedent.bend(string, player.guitar.down)
 
   fn start(event: PointerEvent) {
     if event.button != 0 { return }
@@ -62,6 +63,11 @@ view Pick(string: StringNumber) {
     <kbd>"{string % 10}"</kbd>
     if player.ringing.has(string) {
       <b class="note">{readout.named.spell(player.guitar.note(setup.copedent, string))}</b>
+    }
+    if @bend != 0 {
+      <span class="bend" class.raised={@bend > 0} class.lowered={@bend < 0}>
+        {notes.signed(@bend)}
+      </span>
     }
   </button>
 }

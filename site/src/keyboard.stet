@@ -1,13 +1,34 @@
 // Plays the guitar from the computer's keys.
 import ./copedent { StringNumber, all_strings }
+import ./grips { Grip }
+import ./pedals { Pedal, Pedals }
 import ./player
+import ./setup
 
-type Command = pick(StringNumber) | mute(StringNumber) | mute_all | step_bar(Int)
+type Command =
+  | pick(StringNumber)
+  | mute(StringNumber)
+  | mute_all
+  | step_bar(Int)
+  | grip(Grip)
+  | hold(Pedal)
+
+// These are the pedals whose keys are down. Others may have been latched with the pointer.
+var held = Pedals {}
+
+fn pedal_for(event: KeyEvent) -> Pedal? {
+  Pedal.all.first_where(pedal => event.key.equals_no_case_ascii(pedal.letter))
+}
 
 fn command_for(event: KeyEvent) -> Command? {
   // Digits go by their place on the keyboard, since Shift and some layouts change what they type.
   if all_strings.first_where(string => event.code == "Digit{string % 10}") is some(string) {
     return if event.shift { :mute(string) } else { :pick(string) }
+  }
+
+  if pedal_for(event) is some(pedal) { return :hold(pedal) }
+  if Grip.all.first_where(grip => event.key.equals_no_case_ascii(grip.key)) is some(grip) {
+    return :grip(grip)
   }
 
   match event.key.lower_ascii() {
@@ -19,6 +40,8 @@ fn command_for(event: KeyEvent) -> Command? {
 }
 
 pub fn key_down(event: KeyEvent) {
+  // A Mac doesn't report a key that's let go while Command is down.
+  if event.meta { release_held() }
   if event.ctrl or event.meta or event.alt { return }
   command = command_for(event) else return
   event.prevent_default()
@@ -29,5 +52,29 @@ pub fn key_down(event: KeyEvent) {
     :mute(string) => player.mute([string])
     :mute_all => player.mute(all_strings)
     :step_bar(frets) => player.step_bar(frets)
+    :grip(grip) => player.pick(grips.strings_of(setup.neck, grip))
+    :hold(pedal) => {
+      @held = @held.plus(pedal)
+      player.press(pedal)
+    }
+  }
+}
+
+pub fn key_up(event: KeyEvent) {
+  pedal = pedal_for(event) else return
+  if @held.has(pedal) { player.release(pedal) }
+  @held = @held.minus(pedal)
+}
+
+fn release_held() {
+  for pedal in @held.list() { player.release(pedal) }
+  @held = Pedals {}
+}
+
+// A key that's let go in another window is never reported.
+task release_on_leaving {
+  loop {
+    await Window.wait_for(["blur"])
+    release_held()
   }
 }

@@ -1,5 +1,6 @@
 // The guitar that's being played, and all that a hand or a foot can do to it.
 import ./copedent { StringNumber, all_strings }
+import ./pedals { Pedal, Pedals }
 import ./setup
 import ./steel { BarPosition, Steel, cents_per_fret, last_fret }
 
@@ -22,6 +23,12 @@ pub fn mute(strings: [StringNumber]) {
 pub fn mute_all_but(kept: [StringNumber]) {
   mute(all_strings.filter(string => not kept.has(string)))
 }
+
+pub fn set_pedals(down: Pedals) { @guitar.set_pedals(down) }
+
+pub fn press(pedal: Pedal) { set_pedals(@guitar.down.plus(pedal)) }
+
+pub fn release(pedal: Pedal) { set_pedals(@guitar.down.minus(pedal)) }
 
 pub fn move_bar(bar: BarPosition) { @guitar.move_bar(bar) }
 

@@ -16,3 +16,7 @@ pub fn point_at_fret(tab: BrowserTab, fret: Int, beyond: F64 = 0.0) {
   line = tab.bounding_boxes(css(".fret"))[fret]
   tab.point_at("Bar", line.x - tab.bounding_box("Bar").x + beyond, 50.0)
 }
+
+pub fn pedals_down(tab: BrowserTab) -> Text {
+  tab.texts(css(".pedal[aria-pressed=true] .plate")).join("")
+}

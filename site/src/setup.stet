@@ -1,4 +1,5 @@
 // How the guitar is set up.
 import ./necks { Neck }
 
-pub live copedent = Neck.e9.standard_copedent()
+pub live neck = Neck.e9
+pub live copedent = @neck.standard_copedent()

@@ -1,0 +1,92 @@
+import test_tabs { css, open_tab, wait }
+import ./reading { chord, pedals_down, press_each, ringing_notes }
+
+with test_tabs
+
+test "held keys melt G into Em and then C, and letting go brings it back" {
+  tab = open_tab("/")
+  tab.press("q")
+  tab.key_down("a")
+  expect (chord(tab), ringing_notes(tab)) == ("Em", "B G E")
+  tab.key_down("b")
+  expect (chord(tab), ringing_notes(tab), pedals_down(tab)) == ("C", "C G E", "AB")
+  tab.key_up("a")
+  expect tab.is_visible("G suspended fourth, or Csus2")
+  tab.key_up("b")
+  expect (chord(tab), ringing_notes(tab), pedals_down(tab)) == ("G", "B G D", "")
+}
+
+test "each string shows its total bend, with opposing pulls added" {
+  tab = open_tab("/")
+  for key in ["a", "v", "e", "f", "d"] { tab.key_down(key) }
+  expect tab.texts(css(".pick:has(.bend) kbd")) == ["2", "5", "9", "0"]
+  expect tab.texts(css(".bend")) == ["−1", "+1", "−1", "+1"]
+}
+
+test "each pedal lists what it pulls" {
+  tab = open_tab("/")
+  expect tab.texts(css("[aria-label='Pedal C'] .pulls > span")) == ["4+2", "5+2"]
+  expect tab.texts(css("[aria-label='Lever E'] .pulls > span")) == ["4−1", "8−1"]
+}
+
+test "a tap or Enter latches a pedal, and another releases it" {
+  tab = open_tab("/")
+  tab.click("Pedal A")
+  tab.tap("Pedal B")
+  tab.press_in("Lever F", "enter")
+  expect pedals_down(tab) == "ABF"
+  tab.click("Pedal A")
+  expect pedals_down(tab) == "BF"
+  tab.click("Release all")
+  expect pedals_down(tab) == ""
+}
+
+test "a long press ends when it's let go, even off the pedal" {
+  tab = open_tab("/")
+  tab.hover("Pedal B")
+  tab.pointer_down()
+  wait(1s)
+  tab.point_at("Bar", 10.0, 10.0)
+  expect pedals_down(tab) == "B"
+  tab.pointer_up()
+  expect pedals_down(tab) == ""
+}
+
+test "an interrupted touch leaves no pedal stuck" {
+  tab = open_tab("/")
+  tab.finger_down("Pedal A", 40.0, 40.0)
+  tab.finger_down("Pedal B", 40.0, 40.0, finger: 2)
+  expect pedals_down(tab) == "AB"
+  tab.cancel_touch()
+  expect pedals_down(tab) == ""
+}
+
+test "a shortcut releases the keys that were held, and leaves a latched pedal alone" {
+  tab = open_tab("/")
+  tab.press_in("Pedal C", "enter")
+  tab.key_down("a")
+  tab.press("meta+c")
+  expect pedals_down(tab) == "C"
+}
+
+test "leaving the window releases the keys that were held" {
+  tab = open_tab("/")
+  tab.key_down("a")
+  tab.hide()
+  tab.show()
+  expect pedals_down(tab) == ""
+}
+
+test "each grip picks the strings that it lists" {
+  tab = open_tab("/")
+  for (key, label, expected) in [
+    ("q", "High grip", "B G D"), ("w", "Middle grip", "D B G"), ("z", "Low grip", "B G D"),
+    ("s", "Full grip", "B G D B G D"),
+  ] {
+    press_each(tab, "x {key}")
+    expect ringing_notes(tab) == expected
+    tab.click("Mute all")
+    tab.click(label)
+    expect ringing_notes(tab) == expected
+  }
+}
