@@ -1,0 +1,89 @@
+import ./necks { Neck }
+import ./pedals { Pedal, Pedals }
+
+const rate = 16_000.0
+const e9 = Neck.e9.standard_copedent()
+
+// Plays for about a second, and returns the second half of the left channel.
+fn listen(
+  edit synth: Synth,
+  guitar: Steel,
+  copedent: Copedent = e9,
+  volume: F64 = 0.8,
+) -> List<F64> {
+  synth.follow(Controls { cues: cues(guitar, copedent), volume, has_vibrato: false })
+  var heard = List<F64>(), block = List.filled(256, F32(0.0))
+  for _ in 0..128 {
+    synth.fill(edit block)
+    for i in 0..256 by 2 { heard.push(F64(block[i])) }
+  }
+
+  heard[heard.size / 2..]
+}
+
+fn strength(samples: [F64], hz: F64) -> F64 {
+  var across = 0.0, up = 0.0
+  for i, sample in samples {
+    across += sample * (tau * hz * F64(i) / rate).cos()
+    up += sample * (tau * hz * F64(i) / rate).sin()
+  }
+
+  (across * across + up * up).sqrt() / F64(samples.size)
+}
+
+// Whether there's a strong tone whose peak is within about three cents of this frequency.
+fn has_tone(samples: [F64], hz: F64) -> Bool {
+  here = strength(samples, hz)
+  here > 0.004 and here > strength(samples, hz * 1.0035) and here > strength(samples, hz / 1.0035)
+}
+
+test "a pedal bends the sound of its own string, and leaves the other alone" {
+  (b, c_sharp, e) = (246.94, 277.18, 329.63)
+  var synth = Synth(rate), guitar = Steel(0)
+  guitar.pick(4)
+  guitar.pick(5)
+  open = listen(edit synth, guitar)
+  expect has_tone(open, e) and has_tone(open, b) and not has_tone(open, c_sharp)
+
+  guitar.set_pedals(Pedals([:a]))
+  bent = listen(edit synth, guitar)
+  expect has_tone(bent, e) and has_tone(bent, c_sharp) and not has_tone(bent, b)
+
+  guitar.set_pedals(Pedals {})
+  released = listen(edit synth, guitar)
+  expect has_tone(released, e) and has_tone(released, b) and not has_tone(released, c_sharp)
+}
+
+test "the bar is heard on the frets and between them" {
+  var synth = Synth(rate), guitar = Steel(5)
+  guitar.pick(4)
+  expect has_tone(listen(edit synth, guitar), 440.0)
+  guitar.move_bar(550)
+  expect has_tone(listen(edit synth, guitar), 452.89)
+}
+
+test "it's silent before a pick, after a mute, and with the volume off" {
+  var synth = Synth(rate), guitar = Steel(5)
+  expect listen(edit synth, guitar).all(sample => sample == 0.0)
+  guitar.pick(4)
+  expect listen(edit synth, guitar, volume: 0.0).all(sample => sample == 0.0)
+  expect listen(edit synth, guitar).any(sample => sample.abs() > 0.02)
+  guitar.mute(4)
+  _ = listen(edit synth, guitar)
+  expect listen(edit synth, guitar).all(sample => sample.abs() < 0.001)
+}
+
+test "the wildest table at full volume stays within the speaker's range" {
+  var copedent = copy e9, synth = Synth(rate), guitar = Steel(24)
+  is_raised = each(true, false)
+  for string in all_strings {
+    guitar.pick(string)
+    for pedal in Pedal.all {
+      copedent.set_pull(pedal, string, if is_raised { 12 } else { -12 })
+    }
+  }
+
+  expect listen(edit synth, guitar, copedent, volume: 1.0).all(sample => sample.abs() < 1.0)
+  guitar.set_pedals(Pedals(Pedal.all))
+  expect listen(edit synth, guitar, copedent, volume: 1.0).all(sample => sample.abs() < 1.0)
+}
