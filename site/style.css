@@ -41,6 +41,9 @@ body {
 
 .stage { display: grid; gap: 12px; align-content: start }
 
+.amplifier { --gap: 10px 24px; justify-content: center }
+.volume { display: flex; align-items: center; gap: 10px }
+
 .raised { --bend: var(--raise) }
 .lowered { --bend: var(--lower) }
 

@@ -1,10 +1,21 @@
+import ./amplifier { Amplifier }
 import ./guitar { Guitar }
 import ./keyboard
 import ./pedalboard { Grips, Pedalboard }
 import ./readout { Readout }
 
 view Page() {
-  <main class="porch dark" on.keydown={keyboard.key_down(event)} on.keyup={keyboard.key_up(event)}>
+  <main
+    class="porch dark"
+    on.pointerdown={if not event.touch { amplifier.wake() }}
+    on.click={amplifier.wake()}
+    on.pointerup={amplifier.wake()}
+    on.keydown={
+      amplifier.wake()
+      keyboard.key_down(event)
+    }
+    on.keyup={keyboard.key_up(event)}
+  >
     <header class="masthead">
       <hgroup>
         <h1>"Pedal Steel Porch"</h1>
@@ -16,6 +27,7 @@ view Page() {
       <Grips/>
       <Guitar/>
       <Pedalboard/>
+      <Amplifier/>
     </div>
   </main>
 }

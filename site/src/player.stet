@@ -8,6 +8,7 @@ import ./steel { BarPosition, Steel, cents_per_fret, last_fret }
 const first_fret = 3
 
 pub var guitar = Steel(first_fret)
+pub var is_sustained = false
 
 pub live ringing = @guitar.ringing()
 pub live heard = @guitar.heard(setup.copedent)
@@ -37,8 +38,10 @@ pub fn step_bar(frets: Int) {
   move_bar((@guitar.nearest_fret() + frets).clamp(0, last_fret) * cents_per_fret)
 }
 
+pub fn set_sustained(is_on: Bool) { @is_sustained = is_on }
+
 task die_away {
-  run while not @ringing.is_empty()
+  run while not @ringing.is_empty() and not @is_sustained
 
   // A hidden tab's timers run late, so this goes by the time that has really passed.
   var before = Clock.monotonic()

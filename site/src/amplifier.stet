@@ -1,0 +1,84 @@
+// Runs the synthesizer on the browser's audio thread, and keeps it in step with the guitar.
+import browser
+import sound
+import ./player
+import ./setup
+import ./synth { Controls, Synth }
+
+var volume_percent = 80
+var has_vibrato = true
+var has_failed = false
+
+live controls = Controls {
+  cues: synth.cues(player.guitar, setup.copedent),
+  volume: F64(@volume_percent) / 100.0,
+  has_vibrato: @has_vibrato,
+}
+
+var audio: AudioContext? = none
+
+// A browser starts sound only during a click, a tap or a key press, so each of those calls this.
+pub action wake() {
+  overlap if running
+
+  if not window.supports("AudioContext") {
+    @has_failed = true
+    return
+  }
+
+  context = @audio else AudioContext()
+  @audio = context
+
+  // If the browser refuses, the next press tries again.
+  if context.state != :running {
+    _ = await context.resume() catch _ {}
+  }
+}
+
+task play {
+  run while @audio is not none
+
+  context = @audio else return
+  rate = F64(context.sample_rate)
+  var (node, playing) = await sound.keep(context, () => Synth(rate), Synth.fill, channels: 2) else {
+    @has_failed = true
+    return
+  }
+
+  node.connect(context.destination)
+  loop {
+    sent = @controls
+    await playing.run((edit it) => it.follow(sent))
+    await until @controls != sent
+  }
+}
+
+pub view Amplifier() {
+  <div class="row amplifier">
+    <label>
+      <input
+        type="checkbox"
+        role="switch"
+        checked={player.is_sustained}
+        on.change={player.set_sustained(checked)}
+      />
+      "Ring forever"
+    </label>
+    <label><input type="checkbox" role="switch" checked={edit @has_vibrato}/>"Bar vibrato"</label>
+    <label class="volume">
+      "Volume"
+      <input
+        type="range"
+        min="0"
+        max="100"
+        value={edit @volume_percent}
+        on.keydown={if event.key.starts_with("Arrow") { event.stop_propagation() }}
+      />
+    </label>
+  </div>
+  if @has_failed {
+    <p class="alert warning" role="alert">
+      "This browser couldn't start the sound, which needs Web Audio and an https address."
+    </p>
+  }
+}
