@@ -8,7 +8,6 @@ view Page() {
   <main
     class="porch dark"
     on.pointerdown={if not event.touch { amplifier.wake() }}
-    on.click={amplifier.wake()}
     on.pointerup={amplifier.wake()}
     on.keydown={
       amplifier.wake()
