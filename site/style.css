@@ -24,6 +24,7 @@ body {
   gap: 14px;
   max-width: 1400px;
   margin-inline: auto;
+  background: none;
   padding: 14px clamp(10px, 2vw, 24px) 48px;
 }
 
@@ -40,6 +41,26 @@ body {
 .masthead h1 { color: var(--lamp); font-size: 1.9rem; font-style: italic; line-height: 1.1 }
 
 .stage { display: grid; gap: 12px; align-content: start }
+
+@media (width >= 1080px) {
+  .porch { grid-template-columns: 1fr 330px }
+  .masthead { grid-column: 1 / -1 }
+}
+
+.panel { padding: 14px; border: 1px solid var(--edge); border-radius: 12px; background: var(--panel) }
+.panel h2 { margin: 0; font-size: 1.3rem; line-height: 1.2 }
+
+/* A suggestion's number, both in the list and over its fret. */
+.rank {
+  width: 20px;
+  border-radius: 50%;
+  background: var(--lamp);
+  color: var(--ink);
+  font-size: 0.72rem;
+  font-weight: 700;
+  line-height: 20px;
+  text-align: center;
+}
 
 .amplifier { --gap: 10px 24px; justify-content: center }
 .volume { display: flex; align-items: center; gap: 10px }

@@ -1,4 +1,5 @@
 import ./amplifier { Amplifier }
+import ./finder { Finder }
 import ./guitar { Guitar }
 import ./keyboard
 import ./pedalboard { Grips, Pedalboard }
@@ -28,5 +29,6 @@ view Page() {
       <Pedalboard/>
       <Amplifier/>
     </div>
+    <Finder/>
   </main>
 }

@@ -32,6 +32,8 @@
   font-variant-emoji: text;
 }
 
+.pin { position: absolute; bottom: calc(100% + 9px); translate: -50% }
+
 .bar {
   position: absolute;
   z-index: 2;

@@ -1,3 +1,4 @@
+import ./finder
 import ./frets
 import ./player
 import ./steel { Fret, all_frets, cents_per_fret, last_fret }
@@ -47,7 +48,7 @@ pub view Fretboard() {
     on.pointercancel={let_go(event)}
   >
     for fret in all_frets { <FretLine fret={fret}/> }
-    <div class="bar" style.left="{frets.percent_at(player.guitar.bar)}%"></div>
+    <div class="bar" style.left="{frets.percent_at(player.bar)}%"></div>
   </div>
 }
 
@@ -63,6 +64,9 @@ view FretLine(fret: Fret) {
   >
     <span>"{fret}"</span>
   </div>
+  if finder.listed.find_where(route => route.fret == fret) is some(i) {
+    <span class="rank pin" style.left="{frets.percent_at(cents)}%">"{i + 1}"</span>
+  }
   if is_marked {
     <span class="inlay" style.left="{frets.percent_at(cents - cents_per_fret / 2)}%">
       {inlay(fret)}

@@ -33,7 +33,7 @@ pub view Guitar() {
 // The end of one string. A press picks it, and a drag from there strums its neighbors.
 view Pick(string: StringNumber) {
   var last_picked: StringNumber? = none
-  live bend = setup.copedent.bend(string, player.guitar.down)
+  live bend = setup.copedent.bend(string, player.down)
 
   fn start(event: PointerEvent) {
     if event.button != 0 { return }

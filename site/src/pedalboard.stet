@@ -16,7 +16,7 @@ pub view Pedalboard() {
       <small>"Hold a letter key, or tap a pedal to latch it."</small>
       <button
         class="small"
-        disabled={player.guitar.down == Pedals {}}
+        disabled={player.down == Pedals {}}
         on.click={player.set_pedals(Pedals {})}
       >
         "Release all"
@@ -27,7 +27,7 @@ pub view Pedalboard() {
 
 view PedalButton(pedal: Pedal) {
   var pressed_at: F64? = none
-  live is_down = player.guitar.down.has(pedal)
+  live is_down = player.down.has(pedal)
   live pulled = all_strings.filter(string => setup.copedent.pull(pedal, string) != 0)
 
   fn toggle() {

@@ -1,15 +1,20 @@
 // The guitar that's being played, and all that a hand or a foot can do to it.
 import ./copedent { StringNumber, all_strings }
 import ./pedals { Pedal, Pedals }
+import ./routes { Route }
 import ./setup
-import ./steel { BarPosition, Steel, cents_per_fret, last_fret }
+import ./steel { BarPosition, Fret, Steel, cents_per_fret, last_fret }
 
 // With no pedals down, this is a G chord.
 const first_fret = 3
 
+const slide_step_time = 16ms
+
 pub var guitar = Steel(first_fret)
 pub var is_sustained = false
 
+pub live bar = @guitar.bar
+pub live down = @guitar.down
 pub live ringing = @guitar.ringing()
 pub live heard = @guitar.heard(setup.copedent)
 
@@ -27,11 +32,30 @@ pub fn mute_all_but(kept: [StringNumber]) {
 
 pub fn set_pedals(down: Pedals) { @guitar.set_pedals(down) }
 
-pub fn press(pedal: Pedal) { set_pedals(@guitar.down.plus(pedal)) }
+pub fn press(pedal: Pedal) { set_pedals(@down.plus(pedal)) }
 
-pub fn release(pedal: Pedal) { set_pedals(@guitar.down.minus(pedal)) }
+pub fn release(pedal: Pedal) { set_pedals(@down.minus(pedal)) }
 
-pub fn move_bar(bar: BarPosition) { @guitar.move_bar(bar) }
+// A hand on the bar takes over from any slide that's under way.
+pub fn move_bar(position: BarPosition) {
+  slide_to.stop()
+  @guitar.move_bar(position)
+}
+
+pub action slide_to(fret: Fret) {
+  restart if running
+
+  for position in steel.slide(@bar, fret) {
+    await sleep(slide_step_time)
+    @guitar.move_bar(position)
+  }
+}
+
+pub fn follow(route: Route) {
+  mute_all_but(route.strings)
+  set_pedals(route.down)
+  slide_to(route.fret)
+}
 
 // Moves the bar by whole frets, as far as the ends of the neck.
 pub fn step_bar(frets: Int) {

@@ -1,9 +1,10 @@
 // The name of whatever is ringing.
+import ./finder
 import ./naming
 import ./notes
 import ./player
 
-pub live named = naming.of(player.heard)
+pub live named = naming.of(player.heard, preferred: finder.wanted)
 
 live position = {
   cents = player.guitar.cents_off_fret()

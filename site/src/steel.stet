@@ -83,3 +83,13 @@ pub fn Steel.note(self, copedent: Copedent, string: StringNumber) -> Int {
 pub fn Steel.heard(self, copedent: Copedent) -> List<Int> {
   @ringing().map(string => @note(copedent, string))
 }
+
+// Returns the positions along a slide, which speeds up and slows down. A longer one has more steps.
+pub fn slide(from: BarPosition, to: Fret) -> List<BarPosition> {
+  distance = to * cents_per_fret - from
+  steps = 18 + distance.abs() / 50
+  List.filled_by(steps, i => {
+    step = i + 1
+    BarPosition(from + distance * step * step * (3 * steps - 2 * step) / steps.pow(3))
+  })
+}

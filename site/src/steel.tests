@@ -33,3 +33,9 @@ test "each string rings for fifteen seconds from its own pick, unless it's muted
   steel.mute(1)
   expect steel.ringing() == [2]
 }
+
+test "a slide never turns back, and ends on its fret" (from: BarPosition, to: Fret) {
+  path = [from] + slide(from, to)
+  expect path.last() == to * 100
+  expect path == path.sorted() or path == path.sorted().reversed()
+}

@@ -1,0 +1,99 @@
+// Asks which chord comes next, and lists the ways to get there.
+import ./chords { Chord, Quality }
+import ./directions
+import ./notes { pitch_classes }
+import ./player
+import ./routes { Route, Search }
+import ./setup
+
+const short_list_size = 5
+
+pub var wanted = Chord { root: 0, quality: :major }
+var shows_all = false
+
+// The search doesn't depend on the bar or the pedals, so playing only has to rank its results
+// again.
+live found = Search { copedent: setup.copedent, ringing: player.ringing, chord: @wanted }.routes()
+live ranked = routes.ranked(@found, player.bar, player.down)
+
+pub live listed: List<Route> = if @shows_all {
+  @ranked
+} else {
+  @ranked[..min(@ranked.size, short_list_size)]
+}
+
+live summary = {
+  (symbol, needed) = (@wanted.symbol(), @wanted.quality.needs.size)
+  strings = directions.string_list(player.ringing)
+  if player.ringing.is_empty() {
+    "Pick some strings. While they ring, the ways to melt them into {symbol} will show here."
+  } else if player.ringing.size < needed {
+    "{symbol} needs {needed} strings ringing. Pick {needed - player.ringing.size} more."
+  } else if @found.is_empty() {
+    "No fret or pedal turns {strings} into {symbol}. Try another grip, or change what a pedal pulls."
+  } else if @found.any(route => route.strings != player.ringing) {
+    "These strings can't all fit {symbol}, so each way mutes some. Least bar movement first."
+  } else {
+    "To {symbol} on {strings}, least bar movement first. Choose one to hear it."
+  }
+}
+
+pub view Finder() {
+  <section class="panel finder" aria-label="Find the next chord" tabindex="-1">
+    <h2>"Melt into " <em>{@wanted.words()}</em></h2>
+    <ChordChooser/>
+    <p class="summary" class.alone={@found.is_empty()}>{@summary}</p>
+    <ol>
+      for i, route in @listed key "{route.fret} {route.down.bits}" {
+        <li><Suggestion rank={i + 1} route={route}/></li>
+      }
+    </ol>
+    if @found.size > short_list_size {
+      <button class="ghost small" on.click={@shows_all = not @shows_all}>
+        if @shows_all { "Show the nearest {short_list_size}" } else { "Show all {@found.size}" }
+      </button>
+    }
+  </section>
+}
+
+view ChordChooser() {
+  <div class="choices" role="group" aria-label="Root">
+    for root in pitch_classes {
+      name = Chord { ..@wanted, root }.root_name()
+      <button
+        aria-label="Root {name}"
+        aria-pressed={root == @wanted.root}
+        on.click={@wanted.root = root}
+      >
+        {name}
+      </button>
+    }
+  </div>
+  <div class="choices kinds" role="group" aria-label="Kind of chord">
+    for quality in Quality.all {
+      <button
+        aria-label={quality.words}
+        aria-pressed={quality == @wanted.quality}
+        on.click={@wanted.quality = quality}
+      >
+        if quality is :major | :minor { {quality.words} } else { {quality.symbol} }
+      </button>
+    }
+  </div>
+}
+
+view Suggestion(rank: Int, route: Route) {
+  // The list changes order as the bar moves, so a double click's second half may be on another row.
+  <button class="plain route" on.click={if event.click_count <= 1 { player.follow(route) }}>
+    <span class="rank">"{rank}"</span>
+    <b class="place">{directions.place(route)}</b>
+    <span class="tones">
+      for string in route.strings {
+        <span class="string-{string}">
+          {@wanted.spell(setup.copedent.note(string, route.down) + route.fret)}
+        </span>
+      }
+    </span>
+    <small class="steps">{directions.steps(route, player.guitar)}</small>
+  </button>
+}
