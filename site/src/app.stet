@@ -1,8 +1,10 @@
+import widgets/toasts
 import ./amplifier { Amplifier }
 import ./finder { Finder }
 import ./guitar { Guitar }
 import ./keyboard
 import ./pedalboard { Grips, Pedalboard }
+import ./pull_table { NeckChoice, PullTable }
 import ./readout { Readout }
 
 view Page() {
@@ -21,6 +23,7 @@ view Page() {
         <h1>"Pedal Steel Porch"</h1>
         <p>"Pick a few strings. While they ring, slide the bar and lean on a pedal."</p>
       </hgroup>
+      <NeckChoice/>
     </header>
     <div class="stage">
       <Readout/>
@@ -30,5 +33,7 @@ view Page() {
       <Amplifier/>
     </div>
     <Finder/>
+    <PullTable/>
+    <toasts.ToastList/>
   </main>
 }

@@ -1,0 +1,25 @@
+.workbench { display: grid; grid-template-columns: minmax(0, 1fr); grid-column: 1 / -1; gap: 10px }
+.workbench :global(:is(td, th)) { height: auto; padding: 3px 4px; text-align: center }
+.workbench :global(tr) { --row-background: var(--panel) }
+
+b { display: inline-block; width: 26px; border-radius: 4px; background: var(--string); color: var(--ink) }
+
+select {
+  width: 100%;
+  min-width: 54px;
+  min-height: 28px;
+  padding: 0;
+  border-color: transparent;
+  background: #ffffff0b;
+  box-shadow: none;
+  justify-content: center;
+  text-align: center;
+  text-align-last: center;
+  appearance: none;
+  cursor: pointer;
+}
+
+select:hover { border-color: var(--lamp) }
+select:is(.raised, .lowered) { background: color-mix(in srgb, var(--bend) 20%, transparent); color: var(--bend); font-weight: 700 }
+select.pulling { background: var(--bend); color: var(--ink) }
+option { background: var(--panel); color: var(--cream) }
