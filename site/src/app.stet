@@ -5,7 +5,7 @@ import ./guitar { Guitar }
 import ./keyboard
 import ./pedalboard { Grips, Pedalboard }
 import ./pull_table { NeckChoice, PullTable }
-import ./readout { Readout }
+import ./sky { Sky }
 
 view Page() {
   <main
@@ -26,7 +26,7 @@ view Page() {
       <NeckChoice/>
     </header>
     <div class="stage">
-      <Readout/>
+      <Sky/>
       <Grips/>
       <Guitar/>
       <Pedalboard/>
