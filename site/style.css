@@ -40,6 +40,8 @@ body {
 .masthead hgroup { margin-inline-end: auto }
 .masthead h1 { color: var(--lamp); font-size: 1.9rem; font-style: italic; line-height: 1.1 }
 
+.tune { min-width: 10.5em }
+
 .stage { display: grid; gap: 12px; align-content: start }
 
 @media (width >= 1080px) {

@@ -2,6 +2,7 @@ import widgets/toasts
 import ./amplifier { Amplifier }
 import ./finder { Finder }
 import ./guitar { Guitar }
+import ./jukebox { TuneButton }
 import ./keyboard
 import ./pedalboard { Grips, Pedalboard }
 import ./pull_table { NeckChoice, PullTable }
@@ -24,6 +25,7 @@ view Page() {
         <p>"Pick a few strings. While they ring, slide the bar and lean on a pedal."</p>
       </hgroup>
       <NeckChoice/>
+      <TuneButton/>
     </header>
     <div class="stage">
       <Sky/>

@@ -30,7 +30,7 @@ pub view Fretboard() {
   fn let_go(event: PointerEvent) {
     if @holder != event.id { return }
     @holder = none
-    player.step_bar(0)
+    player.put_bar_on(player.guitar.nearest_fret())
   }
 
   <div

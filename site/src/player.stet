@@ -13,6 +13,9 @@ const slide_step_time = 16ms
 pub var guitar = Steel(first_fret)
 pub var is_sustained = false
 
+// This counts the picks, mutes, pedal changes and placings of the bar.
+pub var touches = 0
+
 pub live bar = @guitar.bar
 pub live down = @guitar.down
 pub live ringing = @guitar.ringing()
@@ -20,27 +23,41 @@ pub live heard = @guitar.heard(setup.copedent)
 
 pub fn pick(strings: [StringNumber]) {
   for string in strings { @guitar.pick(string) }
+  @touches += 1
 }
 
 pub fn mute(strings: [StringNumber]) {
   for string in strings { @guitar.mute(string) }
+  @touches += 1
 }
 
 pub fn mute_all_but(kept: [StringNumber]) {
   mute(all_strings.filter(string => not kept.has(string)))
 }
 
-pub fn set_pedals(down: Pedals) { @guitar.set_pedals(down) }
+pub fn set_pedals(down: Pedals) {
+  @guitar.set_pedals(down)
+  @touches += 1
+}
 
 pub fn press(pedal: Pedal) { set_pedals(@down.plus(pedal)) }
 
 pub fn release(pedal: Pedal) { set_pedals(@down.minus(pedal)) }
 
+// Silences every string, and lets every pedal up.
+pub fn lift_off() {
+  mute(all_strings)
+  set_pedals(Pedals {})
+}
+
 // A hand on the bar takes over from any slide that's under way.
 pub fn move_bar(position: BarPosition) {
   slide_to.stop()
   @guitar.move_bar(position)
+  @touches += 1
 }
+
+pub fn put_bar_on(fret: Fret) { move_bar(fret * cents_per_fret) }
 
 pub action slide_to(fret: Fret) {
   restart if running
@@ -59,7 +76,7 @@ pub fn follow(route: Route) {
 
 // Moves the bar by whole frets, as far as the ends of the neck.
 pub fn step_bar(frets: Int) {
-  move_bar((@guitar.nearest_fret() + frets).clamp(0, last_fret) * cents_per_fret)
+  put_bar_on((@guitar.nearest_fret() + frets).clamp(0, last_fret))
 }
 
 pub fn set_sustained(is_on: Bool) { @is_sustained = is_on }
