@@ -1,9 +1,21 @@
 // Runs the synthesizer on the browser's audio thread, and keeps it in step with the guitar.
 import browser
 import sound
+import widgets/toasts
 import ./player
 import ./setup
 import ./synth { Controls, Synth }
+
+// Page tests answer no, since one that starts Web Audio has to run in Chromium, which is slower.
+pub port Speakers {
+  are_available() -> Bool
+}
+
+pub data BrowserSpeakers {}
+
+pub BrowserSpeakers is Speakers {
+  fn are_available(self) -> Bool { window.supports("AudioContext") }
+}
 
 var volume_percent = 80
 var has_vibrato = true
@@ -17,12 +29,19 @@ live controls = Controls {
 
 var audio: AudioContext? = none
 
+fn report_failure() {
+  if @has_failed { return }
+  @has_failed = true
+  message = "This browser couldn't start the sound, which needs Web Audio and an https address."
+  toasts.show(message, kind: :warning, duration: 0s)
+}
+
 // A browser starts sound only during a click, a tap or a key press, so each of those calls this.
 pub action wake() {
   overlap if running
 
-  if not window.supports("AudioContext") {
-    @has_failed = true
+  if not Speakers.are_available() {
+    report_failure()
     return
   }
 
@@ -41,7 +60,7 @@ task play {
   context = @audio else return
   rate = F64(context.sample_rate)
   var (node, playing) = await sound.keep(context, () => Synth(rate), Synth.fill, channels: 2) else {
-    @has_failed = true
+    report_failure()
     return
   }
 
@@ -76,9 +95,4 @@ pub view Amplifier() {
       />
     </label>
   </div>
-  if @has_failed {
-    <p class="alert warning" role="alert">
-      "This browser couldn't start the sound, which needs Web Audio and an https address."
-    </p>
-  }
 }

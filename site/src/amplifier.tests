@@ -1,7 +1,8 @@
-import test_tabs { open_tab, wait }
+import test_tabs { css, open_tab, wait }
 import ./reading { chord, position }
+import ./silence { NoSpeakers }
 
-with test_tabs
+with test_tabs, Speakers = NoSpeakers {}
 
 test "Ring forever holds a chord until it's turned off" {
   tab = open_tab("/")
@@ -19,4 +20,13 @@ test "the volume slider keeps its arrow keys" {
   tab = open_tab("/")
   tab.press_in("Volume", "right")
   expect (tab.value("Volume"), position(tab)) == ("81", "Fret 3")
+}
+
+test "a browser with no sound says so once, and still names chords" {
+  tab = open_tab("/")
+  expect tab.count(css(".toast")) == 0
+  tab.press("q")
+  tab.press("q")
+  expect tab.count(css(".toast")) == 1
+  expect tab.has_text(css(".toast"), "couldn't start the sound") and chord(tab) == "G"
 }

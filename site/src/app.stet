@@ -1,5 +1,5 @@
 import widgets/toasts
-import ./amplifier { Amplifier }
+import ./amplifier { Amplifier, BrowserSpeakers, Speakers }
 import ./finder { Finder }
 import ./guitar { Guitar }
 import ./jukebox { TuneButton }
@@ -7,6 +7,8 @@ import ./keyboard
 import ./pedalboard { Grips, Pedalboard }
 import ./pull_table { NeckChoice, PullTable }
 import ./sky { Sky }
+
+with Speakers = BrowserSpeakers {}
 
 view Page() {
   <main

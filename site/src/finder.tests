@@ -1,7 +1,9 @@
 import test_tabs { BrowserTab, css, open_tab, wait }
+import ./amplifier { Speakers }
 import ./reading { chord, pedals_down, position, press_each, ringing_notes }
+import ./silence { NoSpeakers }
 
-with test_tabs
+with test_tabs, Speakers = NoSpeakers {}
 
 fn places(tab: BrowserTab) -> List<Text> { tab.texts(css(".route .place")) }
 

@@ -1,7 +1,9 @@
 import test_tabs { css, open_tab, wait }
+import ./amplifier { Speakers }
 import ./reading { chord, point_at_fret, position, press_each, ringing_notes }
+import ./silence { NoSpeakers }
 
-with test_tabs
+with test_tabs, Speakers = NoSpeakers {}
 
 test "the number keys pick strings, and the page names the chord" {
   tab = open_tab("/")

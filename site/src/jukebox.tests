@@ -1,8 +1,10 @@
 import test_tabs { open_tab, wait }
+import ./amplifier { Speakers }
 import ./necks { Neck }
 import ./reading { chord, pedals_down, position }
+import ./silence { NoSpeakers }
 
-with test_tabs
+with test_tabs, Speakers = NoSpeakers {}
 
 test "each tune plays its chords, and ends with the pedals up" {
   set_time_limit(120s)

@@ -1,7 +1,9 @@
 import test_tabs { css, open_tab, wait }
+import ./amplifier { Speakers }
 import ./reading { chord, pedals_down, press_each, ringing_notes }
+import ./silence { NoSpeakers }
 
-with test_tabs
+with test_tabs, Speakers = NoSpeakers {}
 
 test "held keys melt G into Em and then C, and letting go brings it back" {
   tab = open_tab("/")

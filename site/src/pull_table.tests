@@ -1,7 +1,9 @@
 import test_tabs { css, open_tab }
+import ./amplifier { Speakers }
 import ./reading { chord, ringing_notes }
+import ./silence { NoSpeakers }
 
-with test_tabs
+with test_tabs, Speakers = NoSpeakers {}
 
 test "the table shows the standard E9 setup" {
   tab = open_tab("/")

@@ -1,7 +1,9 @@
 import test_tabs { BrowserTab, css, open_tab, wait }
+import ./amplifier { Speakers }
 import ./reading { press_each }
+import ./silence { NoSpeakers }
 
-with test_tabs
+with test_tabs, Speakers = NoSpeakers {}
 
 fn line(tab: BrowserTab, string: Int) -> Text {
   tab.attribute(css(".trail .string-{string}"), "d") else panic("every string has a path")
