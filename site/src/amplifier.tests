@@ -1,5 +1,5 @@
 import test_tabs { css, open_tab, wait }
-import ./reading { chord, position }
+import ./reading { chord, position, ringing_notes }
 import ./silence { NoSpeakers }
 
 with test_tabs, Speakers = NoSpeakers {}
@@ -14,6 +14,19 @@ test "Ring forever holds a chord until it's turned off" {
   expect chord(tab) == "G"
   wait(6s)
   expect chord(tab) == ""
+}
+
+test "Ring forever swells a fading string back up, but not one that has stopped" {
+  tab = open_tab("/")
+  tab.press("3")
+  wait(2s)
+  tab.press("4")
+  wait(14s)
+  tab.click("Ring forever")
+  wait(1s)
+  tab.click("Ring forever")
+  wait(14s)
+  expect ringing_notes(tab) == "G"
 }
 
 test "the volume slider keeps its arrow keys" {

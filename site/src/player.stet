@@ -8,7 +8,8 @@ import ./steel { BarPosition, Fret, Steel, cents_per_fret, last_fret }
 // With no pedals down, this is a G chord.
 const first_fret = 3
 
-const slide_step_time = 16ms
+const step_time = 16ms
+const swell_steps = 40
 
 pub var guitar = Steel(first_fret)
 pub var is_sustained = false
@@ -63,7 +64,7 @@ pub action slide_to(fret: Fret) {
   restart if running
 
   for position in steel.slide(@bar, fret) {
-    await sleep(slide_step_time)
+    await sleep(step_time)
     @guitar.move_bar(position)
   }
 }
@@ -80,6 +81,16 @@ pub fn step_bar(frets: Int) {
 }
 
 pub fn set_sustained(is_on: Bool) { @is_sustained = is_on }
+
+// Without this, a chord that was caught late would ring forever too faintly to hear.
+task swell {
+  run while @is_sustained
+
+  for _ in 0..swell_steps {
+    await sleep(step_time)
+    @guitar.swell(steel.ring_ms / swell_steps)
+  }
+}
 
 task die_away {
   run while not @ringing.is_empty() and not @is_sustained

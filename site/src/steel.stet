@@ -49,6 +49,13 @@ pub fn Steel.fade(edit self, ms: Size) {
   for edit left in @ms_left { left = max(left - ms, 0) }
 }
 
+// A player's volume pedal brings a fading string back up, but not one that has stopped.
+pub fn Steel.swell(edit self, ms: Size) {
+  for edit left in @ms_left {
+    if left > 0 { left = min(left + ms, ring_ms) }
+  }
+}
+
 // Neither the bar nor a pedal ever picks a string or stops one.
 pub fn Steel.move_bar(edit self, bar: BarPosition) {
   claim identical(self, Steel { ..old self, bar })

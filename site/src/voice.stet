@@ -70,7 +70,7 @@ fn Voice.level_of(self, harmonic: F64, fundamental: F64) -> F64 {
   amplified = 1.0 / (1.0 + (frequency / treble_limit_hz).pow(4.0)).sqrt()
 
   // The high harmonics fade first, and each swells a little at its own pace, as on a real string.
-  mellowed = 0.55 / harmonic + 0.6 * (-@age * (1.0 + 0.35 * harmonic)).exp()
+  mellowed = 0.9 / harmonic + 0.4 * (-@age * (1.0 + 0.35 * harmonic)).exp()
   swell = 1.0 + 0.15 * (@age * (0.7 + 0.53 * harmonic)).cos()
   plucked * amplified * mellowed * swell * @cue.life.pow(0.8)
 }
