@@ -16,8 +16,14 @@ type Command =
 // These are the pedals whose keys are down. Others may have been latched with the pointer.
 var held = Pedals {}
 
+// A key that types no English letter, as on a Russian keyboard or with Option held on a Mac, goes
+// by its place instead. Otherwise its pedal couldn't be pressed, or would stick.
+fn letter_of(event: KeyEvent) -> Text {
+  if event.key.size == 1 { event.key.upper_ascii() } else { event.code.strip_prefix("Key") else "" }
+}
+
 fn pedal_for(event: KeyEvent) -> Pedal? {
-  Pedal.all.first_where(pedal => event.key.equals_no_case_ascii(pedal.letter))
+  Pedal.all.first_where(pedal => pedal.letter == letter_of(event))
 }
 
 fn command_for(event: KeyEvent) -> Command? {
@@ -27,14 +33,12 @@ fn command_for(event: KeyEvent) -> Command? {
   }
 
   if pedal_for(event) is some(pedal) { return :hold(pedal) }
-  if Grip.all.first_where(grip => event.key.equals_no_case_ascii(grip.key)) is some(grip) {
-    return :grip(grip)
-  }
+  if Grip.all.first_where(grip => grip.key == letter_of(event)) is some(grip) { return :grip(grip) }
 
-  match event.key.lower_ascii() {
-    "x" => :mute_all
-    "arrowleft" => :step_bar(-1)
-    "arrowright" => :step_bar(1)
+  if letter_of(event) == "X" { return :mute_all }
+  match event.key {
+    "ArrowLeft" => :step_bar(-1)
+    "ArrowRight" => :step_bar(1)
     else => none
   }
 }
@@ -77,4 +81,11 @@ task release_on_leaving {
     await Window.wait_for(["blur"])
     release_held()
   }
+}
+
+test "a pedal's key works on any layout" {
+  expect pedal_for(KeyEvent { key: "a", code: "KeyQ" }) == :a
+  expect pedal_for(KeyEvent { key: "ф", code: "KeyA" }) == :a
+  expect pedal_for(KeyEvent { key: "Dead", code: "KeyE" }) == :e
+  expect pedal_for(KeyEvent { key: "Alt", code: "AltLeft" }) is none
 }
