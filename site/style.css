@@ -16,7 +16,8 @@
 
 /* The boards of the porch. */
 body {
-  background: repeating-linear-gradient(#18110f 0 70px, #100b0a 70px 72px);
+  min-height: 100dvh;
+  background: repeating-linear-gradient(#18110f 0 70px, #130d0c 70px 72px);
 }
 
 .porch {
@@ -42,6 +43,12 @@ body {
 
 .tune { min-width: 10.5em }
 
+@media (width < 700px) {
+  .masthead { column-gap: 6px }
+  .masthead button { padding-inline: 7px; font-size: 0.78rem }
+  .tune { flex: 1 0 auto; min-width: 0 }
+}
+
 .stage { display: grid; gap: 12px; align-content: start }
 
 @media (width >= 1080px) {
@@ -65,7 +72,11 @@ body {
 }
 
 .amplifier { --gap: 10px 24px; justify-content: center }
+.amplifier label { align-self: center; margin: 0 }
 .volume { display: flex; align-items: center; gap: 10px }
+
+.legend { margin: 0; color: var(--muted-foreground); font-size: 0.8rem; text-align: center }
+.legend span { margin-inline: 12px; white-space: nowrap }
 
 .raised { --bend: var(--raise) }
 .lowered { --bend: var(--lower) }

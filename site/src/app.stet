@@ -10,6 +10,7 @@ import ./sky { Sky }
 
 with Speakers = BrowserSpeakers {}
 
+// A finger counts as a press only when it lifts, so that's when it can start the sound.
 view Page() {
   <main
     class="porch dark"
@@ -35,9 +36,18 @@ view Page() {
       <Guitar/>
       <Pedalboard/>
       <Amplifier/>
+      <KeyLegend/>
     </div>
     <Finder/>
     <PullTable/>
     <toasts.ToastList/>
   </main>
+}
+
+view KeyLegend() {
+  <p class="legend wide-only">
+    <span><kbd>"1"</kbd> " to " <kbd>"0"</kbd> " pick a string"</span>
+    <span><kbd>"Shift"</kbd> " and a number mutes one"</span>
+    <span>"Drag the bar, or step it with " <kbd>"←"</kbd> " " <kbd>"→"</kbd></span>
+  </p>
 }

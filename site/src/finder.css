@@ -2,13 +2,15 @@
 h2 em { color: var(--lamp) }
 
 .choices { display: grid; grid-template-columns: repeat(6, minmax(0, 1fr)); gap: 3px }
-.choices button { min-height: 28px; padding: 0; border-radius: 5px }
+.choices button { min-height: 32px; padding: 0; border-radius: 5px }
 .kinds button { font-size: 0.76rem }
 .choices [aria-pressed="true"] { background: var(--lamp); color: var(--ink); font-weight: 700 }
 
 .summary { margin: 0; color: var(--muted-foreground); font-size: 0.85rem; line-height: 1.35 }
 
 .summary.alone {
+  flex: 1;
+  align-content: center;
   padding: 28px 18px;
   border: 1px dashed var(--edge);
   border-radius: 8px;
@@ -25,7 +27,7 @@ li { margin: 0 }
   align-items: center;
   gap: 0 10px;
   width: 100%;
-  padding: 7px 10px;
+  padding: 9px 10px;
   border-radius: 8px;
   background: #ffffff0b;
   text-align: start;

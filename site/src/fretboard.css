@@ -32,7 +32,7 @@
   font-variant-emoji: text;
 }
 
-.pin { position: absolute; bottom: calc(100% + 9px); translate: -50% }
+.pin { position: absolute; bottom: calc(100% + 9px); translate: -50%; box-shadow: 0 0 0 1px var(--ink) }
 
 .bar {
   position: absolute;
@@ -48,6 +48,7 @@
 
 .held .bar { transition-duration: 0.04s }
 
-@media (width < 700px) {
-  .fret:not(.marked, .under-bar) span { display: none }
+@media (width < 920px), (1080px <= width < 1260px) {
+  .fret:not(.marked) span { display: none }
+  .pin { width: 12px; border-radius: 6px; font-size: 0.62rem }
 }

@@ -70,7 +70,12 @@
 
 .grips { display: flex; flex-wrap: wrap; gap: 6px }
 .grips button { flex: auto; gap: 8px }
+.grips kbd { background: var(--ink); color: var(--cream) }
 .grips small { color: var(--muted-foreground); font-weight: 400 }
+
+@media (width < 920px), (1080px <= width < 1260px) {
+  .grips small { display: none }
+}
 
 @media (width < 700px) {
   .pedalboard { grid-template-columns: repeat(8, minmax(0, 1fr)); gap: 2px }
@@ -78,5 +83,5 @@
   .advice { grid-column: 1 / -1; grid-template-columns: 1fr auto; align-items: center; padding: 0; text-align: start }
   .grips { gap: 4px }
   .grips button { padding-inline: 4px; font-size: 0.8rem }
-  .grips :is(kbd, small) { display: none }
+  .grips kbd { display: none }
 }

@@ -13,7 +13,8 @@ pub view Pedalboard() {
   <section class="pedalboard" aria-label="Pedals and knee levers">
     for pedal in Pedal.all { <PedalButton pedal={pedal}/> }
     <div class="advice">
-      <small>"Hold a letter key, or tap a pedal to latch it."</small>
+      <small class="wide-only">"Hold a letter key, or tap a pedal to latch it."</small>
+      <small class="narrow-only">"Hold a pedal, or tap to latch it."</small>
       <button
         class="small"
         disabled={player.down == Pedals {}}

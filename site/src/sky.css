@@ -11,7 +11,7 @@
     linear-gradient(#15142e, #33214a 42%, #6c3353 70%, #d0713f 88%);
 }
 
-.welcome { margin: 0; padding: 0 0 14px 12%; color: var(--cream); font: italic clamp(1.05rem, 2vw, 1.45rem) / 1.5 var(--font-heading); text-align: center }
+.welcome { margin: 0; padding: 0 0 14px 12%; color: var(--cream); font: italic clamp(1.05rem, 2vw, 1.45rem) / 1.5 var(--font-heading); text-align: center; text-wrap: balance }
 .welcome kbd { padding: 2px 8px; background: var(--cream); color: var(--ink); font: 700 1rem var(--font-sans) }
 
 .trail { position: relative; height: 100%; padding-block: 32px 42px }
