@@ -44,6 +44,7 @@ needs an https address or localhost.
 - Each kind of chord's notes, name and spelling, against answers written by hand.
 - That the page gives the search the ringing strings and the current table, and shows its answers,
   directions and pins rightly. The order of ties, and when muting is offered.
+- That the bar raises every string alike, and that strings die away on time.
 - The keys, the pointer and touch, with interrupted gestures. Saving and Undo, the tunes, the lines
   in the sky, and the fit on small screens.
 - The sound. synth.tests measures pitches in the samples, and test/listen.mjs listens to the built

@@ -19,6 +19,7 @@ test "it lists every way to C on the low grip, nearest first" {
   expect places(tab)
     == ["Fret 3 · A+B", "Fret 4 · A+E+V", "Fret 7 · A+B+F+V", "Fret 8 · no pedals", "Fret 11 · A+F"]
   expect tab.texts(css("li:first-child .tones span")) == ["C", "G", "E"]
+  expect tab.texts(css("li:last-child .tones span")) == ["G", "E", "C"]
   tab.click("Show all 10")
   expect places(tab)[5..] == [
     "Fret 15 · A+B",
@@ -109,4 +110,23 @@ test "a chord with two names goes by the one that was asked for" {
   tab.click("Root G")
   tab.click("suspended fourth")
   expect chord(tab) == "Gsus4"
+}
+
+test "between two routes, the pedals that are down break the tie" {
+  tab = open_tab("/")
+  tab.press("z")
+  for _ in 3..13 { tab.press("right") }
+  (key, first) = each(("b", "Fret 15 · A+B"), ("f", "Fret 11 · A+F"))
+  tab.key_down(key)
+  expect places(tab)[0] == first
+}
+
+test "a double click follows only the route that it began on" {
+  tab = open_tab("/")
+
+  // This route mutes some strings, so the whole list has changed by the second click.
+  press_each(tab, "s 1 2 7 9")
+  tab.double_click(css(".route .place", text: "Fret 5 · G"))
+  wait(1s)
+  expect (chord(tab), position(tab), pedals_down(tab)) == ("C", "Fret 5", "G")
 }

@@ -86,3 +86,11 @@ test "a quick strum picks each string that it crosses" {
   tab.hover("Pick string 1")
   expect ringing_notes(tab) == "B G D B"
 }
+
+test "a click with Shift mutes a string" {
+  tab = open_tab("/")
+  press_each(tab, "3 4 5")
+  tab.key_down("shift")
+  tab.click("Pick string 4")
+  expect ringing_notes(tab) == "B D"
+}

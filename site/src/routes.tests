@@ -1,5 +1,5 @@
 import ./chords { Quality }
-import ./copedent { Pull }
+import ./copedent { Pull, all_strings }
 import ./necks { Neck }
 import ./notes { PitchClass }
 import ./pedals { Pedal }
@@ -57,6 +57,13 @@ test "strings are muted only when there's no other way" {
 
   kept = Search { copedent: e9, ringing: [3, 4, 5, 6], chord: c_major }.routes()
   expect not kept.is_empty() and kept.all(route => route.strings == [3, 4, 5, 6])
+}
+
+test "a route uses another pedal to keep a string from being muted" {
+  // At fret 3, lever D lowers string 9 from F to E. Nothing brings 1, 2 or 7 into the chord.
+  found = Search { copedent: e9, ringing: all_strings, chord: c_major }.routes()
+  expect found.filter(route => route.fret == 3)
+    == [Route { fret: 3, down: Pedals([:a, :b, :d]), strings: [3, 4, 5, 6, 8, 9, 10] }]
 }
 
 // This works out a triad its own way, so that it shares no mistake with chords.stet.

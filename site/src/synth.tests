@@ -87,3 +87,12 @@ test "the wildest table at full volume stays within the speaker's range" {
   guitar.set_pedals(Pedals(Pedal.all))
   expect listen(edit synth, guitar, copedent, volume: 1.0).all(sample => sample.abs() < 1.0)
 }
+
+test "picking a ringing string gives it the same attack as the first pick did" {
+  var synth = Synth(rate), guitar = Steel(5)
+  guitar.pick(4)
+  first = strength(listen(edit synth, guitar), 440.0)
+  expect strength(listen(edit synth, guitar), 440.0) < 0.9 * first
+  guitar.pick(4)
+  expect 0.95 * first < strength(listen(edit synth, guitar), 440.0) < 1.05 * first
+}
