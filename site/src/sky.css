@@ -1,8 +1,11 @@
 .sky {
   display: grid;
-  grid-template: 100% / minmax(0, 1fr) clamp(124px, 24%, 220px);
+  grid-template: minmax(0, 1fr) / minmax(0, 1fr) clamp(124px, 24%, 220px);
   align-items: center;
-  height: 186px;
+  width: 100%;
+  min-height: 186px;
+  aspect-ratio: 5;
+  contain: size;
   overflow: hidden;
   border: 1px solid var(--edge);
   border-radius: 12px;
@@ -11,7 +14,7 @@
     linear-gradient(#15142e, #33214a 42%, #6c3353 70%, #d0713f 88%);
 }
 
-.welcome { margin: 0; padding: 0 0 14px 12%; color: var(--cream); font: italic clamp(1.05rem, 2vw, 1.45rem) / 1.5 var(--font-heading); text-align: center; text-wrap: balance }
+.welcome { margin: 0; padding: 0 0 28px 12%; color: var(--cream); font: italic clamp(1.05rem, 2vw, 1.45rem) / 1.5 var(--font-heading); text-align: center; text-wrap: balance }
 .welcome kbd { padding: 2px 8px; background: var(--cream); color: var(--ink); font: 700 1rem var(--font-sans) }
 
 .trail { position: relative; height: 100%; padding-block: 32px 42px }
@@ -39,5 +42,5 @@ path {
 }
 
 @media (width < 700px) {
-  .sky { height: 150px }
+  .sky { min-height: 150px }
 }
