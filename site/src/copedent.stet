@@ -49,6 +49,11 @@ pub fn Copedent.set_pull(edit self, pedal: Pedal, string: StringNumber, pull: Pu
 }
 
 pub fn Copedent.tune(edit self, string: StringNumber, note: OpenNote) {
+  claim @open_note(string) == note and @pulls == old @pulls
+  claim every other: StringNumber {
+    other == string or @open_note(other) == (old self).open_note(other)
+  }
+
   @open_notes[string - 1] = note
 }
 

@@ -37,16 +37,30 @@ pub fn Pedals.minus(self, pedal: Pedal) -> Pedals {
 }
 
 pub fn Pedals.new(down: [Pedal]) -> Pedals {
+  claim every pedal: Pedal { result.has(pedal) == down.has(pedal) }
+
   var pedals = Pedals {}
   for pedal in down { pedals = pedals.plus(pedal) }
   pedals
 }
 
-pub fn Pedals.list(self) -> List<Pedal> { Pedal.all.filter(pedal => @has(pedal)) }
+pub fn Pedals.list(self) -> List<Pedal> {
+  claim every pedal: Pedal { result.has(pedal) == @has(pedal) }
 
-pub fn Pedals.is_within(self, other: Pedals) -> Bool { (@bits & other.bits) == @bits }
+  Pedal.all.filter(pedal => @has(pedal))
+}
 
-pub fn Pedals.except(self, other: Pedals) -> Pedals { Pedals { bits: @bits & ~other.bits } }
+pub fn Pedals.is_within(self, other: Pedals) -> Bool {
+  claim result == Pedal.all.all(pedal => other.has(pedal) or not @has(pedal))
+
+  (@bits & other.bits) == @bits
+}
+
+pub fn Pedals.except(self, other: Pedals) -> Pedals {
+  claim every pedal: Pedal { result.has(pedal) == (@has(pedal) and not other.has(pedal)) }
+
+  Pedals { bits: @bits & ~other.bits }
+}
 
 // Returns how many pedals have to be pressed or released to get from these to the others.
 pub fn Pedals.changes_to(self, other: Pedals) -> Int {
