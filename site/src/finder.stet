@@ -84,6 +84,7 @@ view ChordChooser() {
 
 view Suggestion(rank: Int, route: Route) {
   // The list changes order as the bar moves, so a double click's second half may be on another row.
+  // Stet drops that too, but only promises to for half a second, and a double click can be slower.
   <button class="plain route" on.click={if event.click_count <= 1 { player.follow(route) }}>
     <span class="rank">"{rank}"</span>
     <b class="place">{directions.place(route)}</b>

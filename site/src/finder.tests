@@ -121,12 +121,31 @@ test "between two routes, the pedals that are down break the tie" {
   expect places(tab)[0] == first
 }
 
+// Both Stet and the page drop a second half that lands on another row, so this passes with either.
+// test/double_click.mjs tests the page's guard alone.
 test "a double click follows only the route that it began on" {
   tab = open_tab("/")
 
   // This route mutes some strings, so the whole list has changed by the second click.
   press_each(tab, "s 1 2 7 9")
-  tab.double_click(css(".route .place", text: "Fret 5 · G"))
+  tab.double_click(css(".route .place", text: "Fret 2 · F+V"))
   wait(1s)
-  expect (chord(tab), position(tab), pedals_down(tab)) == ("C", "Fret 5", "G")
+  expect (chord(tab), position(tab), pedals_down(tab)) == ("C", "Fret 2", "FV")
+}
+
+// If that double click's second half landed on no other route, its test would prove nothing.
+test "two separate clicks in that place follow two different routes" {
+  tab = open_tab("/")
+  press_each(tab, "s 1 2 7 9")
+  place = tab.bounding_box(css(".route .place", text: "Fret 2 · F+V"))
+  panel = tab.bounding_box(css(".finder"))
+  (x, y) = (place.x + place.width / 2.0, place.y + place.height / 2.0)
+  tab.point_at(css(".finder"), x - panel.x, y - panel.y)
+  for _ in 0..2 {
+    tab.pointer_down()
+    tab.pointer_up()
+    wait(1s)
+  }
+
+  expect (chord(tab), position(tab), pedals_down(tab)) == ("C", "Fret 14", "FV")
 }
