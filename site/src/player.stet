@@ -51,6 +51,14 @@ pub fn lift_off() {
   set_pedals(Pedals {})
 }
 
+// The other neck has its own strings and pedals, so nothing that's being played carries over. This
+// watches the neck itself, since another tab can change it too.
+task leave_neck {
+  restart on setup.neck
+
+  lift_off()
+}
+
 // A hand on the bar takes over from any slide that's under way.
 pub fn move_bar(position: BarPosition) {
   slide_to.stop()

@@ -86,17 +86,12 @@ view TuningChoice(string: StringNumber) {
   </select>
 }
 
-// The other neck has its own strings and pedals, so nothing that's being played carries over.
-fn move_to(neck: Neck) {
-  if neck == setup.neck { return }
-  player.lift_off()
-  setup.choose_neck(neck)
-}
-
 pub view NeckChoice() {
   <div class="segmented" role="group" aria-label="Neck">
     for neck in Neck.all {
-      <button aria-pressed={neck == setup.neck} on.click={move_to(neck)}>{neck.title}</button>
+      <button aria-pressed={neck == setup.neck} on.click={setup.choose_neck(neck)}>
+        {neck.title}
+      </button>
     }
   </div>
 }

@@ -1,6 +1,6 @@
 import test_tabs { css, open_tab }
 import ./amplifier { Speakers }
-import ./reading { chord, ringing_notes }
+import ./reading { chord, pedals_down, ringing_notes }
 import ./silence { NoSpeakers }
 
 with test_tabs, Speakers = NoSpeakers {}
@@ -53,6 +53,17 @@ test "each neck keeps its own table, after a reload too" {
   expect (chord(tab), tab.value("Pedal A on string 1")) == ("E♭6", "-2")
   tab.click("E9 Nashville")
   expect tab.value("Pedal A on string 1") == "3"
+}
+
+test "changing necks mutes and releases everything, from any tab" {
+  tab = open_tab("/")
+  chooser = if each(true, false) { tab } else { open_tab("/") }
+  tab.press("q")
+  tab.press_in("Pedal A", "enter")
+  chooser.click("E9 Nashville")
+  expect (ringing_notes(tab), pedals_down(tab)) == ("B G E", "A")
+  chooser.click("C6 Texas swing")
+  expect (ringing_notes(tab), pedals_down(tab)) == ("", "")
 }
 
 test "going back to standard can be undone, even from the other neck" {
