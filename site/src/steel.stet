@@ -1,6 +1,6 @@
 // The guitar as it's being played: where the bar is, which pedals are down, and what's ringing.
 import ./copedent { Copedent, StringNumber, all_strings, string_count }
-import ./pedals { Pedals }
+import ./pedals { Pedal, Pedals }
 
 pub const last_fret = 24
 pub const cents_per_fret = 100
@@ -22,13 +22,25 @@ pub type Steel {
   ms_left: [RingTime; string_count] = [0; string_count],
   picks: [Int; string_count] = [0; string_count],
 }
+  // Only a pick starts a string, or strikes one again. This covers any method that's added later.
+  claim every method except [pick] {
+    every string: StringNumber {
+      @times_picked(string) == (old self).times_picked(string)
+        and ((old self).is_ringing(string) or not @is_ringing(string))
+    }
+  }
 
-pub fn Steel.new(fret: Fret) -> Steel { Steel { bar: fret * cents_per_fret } }
+pub fn Steel.new(fret: Fret) -> Steel {
+  claim every string: StringNumber { not result.is_ringing(string) }
+
+  Steel { bar: fret * cents_per_fret }
+}
 
 pub fn Steel.is_ringing(self, string: StringNumber) -> Bool { @ms_left[string - 1] > 0 }
 
 pub fn Steel.ringing(self) -> List<StringNumber> {
   claim every string: StringNumber { result.has(string) == @is_ringing(string) }
+  claim every i in 1..result.size { result[i - 1] < result[i] }
 
   all_strings.filter(string => @is_ringing(string))
 }
@@ -38,19 +50,43 @@ pub fn Steel.life(self, string: StringNumber) -> F64 { F64(@ms_left[string - 1])
 
 pub fn Steel.times_picked(self, string: StringNumber) -> Int { @picks[string - 1] }
 
+spec fn differ_only_on(string: StringNumber, one: Steel, other: Steel) -> Bool {
+  one.bar == other.bar and one.down == other.down and every i in 0..string_count {
+    i + 1 == string or (one.ms_left[i] == other.ms_left[i] and one.picks[i] == other.picks[i])
+  }
+}
+
 pub fn Steel.pick(edit self, string: StringNumber) {
+  claim @is_ringing(string) and @ms_left[string - 1] == 15_000
+  claim @times_picked(string) == (old self).times_picked(string) + 1
+  claim differ_only_on(string, self, old self)
+
   @ms_left[string - 1] = ring_ms
   @picks[string - 1] += 1
 }
 
-pub fn Steel.mute(edit self, string: StringNumber) { @ms_left[string - 1] = 0 }
+pub fn Steel.mute(edit self, string: StringNumber) {
+  claim not @is_ringing(string) and differ_only_on(string, self, old self)
+
+  @ms_left[string - 1] = 0
+}
 
 pub fn Steel.fade(edit self, ms: Size) {
+  claim every i, before in old @ms_left {
+    @ms_left[i] == if ms < before { before - ms } else { 0 }
+  }
+
+  claim identical(self, Steel { ..old self, ms_left: @ms_left })
+
   for edit left in @ms_left { left = max(left - ms, 0) }
 }
 
 // A player's volume pedal brings a fading string back up, but not one that has stopped.
 pub fn Steel.swell(edit self, ms: Size) {
+  claim every string: StringNumber { @is_ringing(string) == (old self).is_ringing(string) }
+  claim every i, before in old @ms_left { @ms_left[i] >= before }
+  claim identical(self, Steel { ..old self, ms_left: @ms_left })
+
   for edit left in @ms_left {
     if left > 0 { left = min(left + ms, ring_ms) }
   }
@@ -77,26 +113,77 @@ pub fn Steel.nearest_fret(self) -> Fret {
 
 pub fn Steel.cents_off_fret(self) -> Int { @bar - @nearest_fret() * cents_per_fret }
 
+// This is a string's note as someone would work it out from the table, apart from the bar.
+pub spec fn listed_note(copedent: Copedent, string: StringNumber, down: Pedals) -> Int {
+  copedent.open_note(string)
+    + Pedal.all.sum(pedal => if down.has(pedal) { Int(copedent.pull(pedal, string)) } else { 0 })
+}
+
 // Returns the exact pitch of a string, in hundredths of a MIDI note.
 pub fn Steel.pitch(self, copedent: Copedent, string: StringNumber) -> Int {
+  claim result == listed_note(copedent, string, @down) * 100 + @bar
+
   copedent.note(string, @down) * cents_per_fret + @bar
 }
 
 // Returns the note that a string is closest to.
 pub fn Steel.note(self, copedent: Copedent, string: StringNumber) -> Int {
+  claim result == listed_note(copedent, string, @down) + @nearest_fret()
+  claim -50 <= @pitch(copedent, string) - result * 100 < 50
+
   copedent.note(string, @down) + @nearest_fret()
 }
 
 pub fn Steel.heard(self, copedent: Copedent) -> List<Int> {
+  claim result == @ringing().map(string => listed_note(copedent, string, @down) + @nearest_fret())
+
+  // No silent string is named, and no ringing one is left out.
+  claim every note: Int {
+    result.has(note)
+      == any string: StringNumber { @is_ringing(string) and @note(copedent, string) == note }
+  }
+
   @ringing().map(string => @note(copedent, string))
+}
+
+// This is the spec's first rule, for the pitch that's heard, with the bar anywhere.
+pub proof fn a_pedal_is_heard_as_listed(
+  before: Steel,
+  copedent: Copedent,
+  pedal: Pedal,
+  string: StringNumber,
+) {
+  require not before.down.has(pedal)
+
+  spec pressed = Steel { ..before, down: before.down.plus(pedal) }
+  spec released = Steel { ..pressed, down: pressed.down.minus(pedal) }
+  claim pressed.pitch(copedent, string)
+    == before.pitch(copedent, string) + copedent.pull(pedal, string) * 100
+  claim released.pitch(copedent, string) == before.pitch(copedent, string)
 }
 
 // Returns the positions along a slide, which speeds up and slows down. A longer one has more steps.
 pub fn slide(from: BarPosition, to: Fret) -> List<BarPosition> {
+  claim never panics
+  claim result.last() == to * 100
+
+  // The bar never overshoots the fret, or starts off the wrong way.
+  claim every position in result { min(from, to * 100) <= position <= max(from, to * 100) }
+
   distance = to * cents_per_fret - from
   steps = 18 + distance.abs() / 50
-  List.filled_by(steps, i => {
-    step = i + 1
-    BarPosition(from + distance * step * step * (3 * steps - 2 * step) / steps.pow(3))
-  })
+  List.filled_by(steps, i => BarPosition(from + eased(distance, i + 1, steps)))
+}
+
+// Returns how much of the distance a slide has covered after this step.
+fn eased(distance: Int, step: Int, steps: Int) -> Int {
+  proved require 1 <= step <= steps <= 100 and distance.abs() <= last_fret * cents_per_fret
+  claim never panics
+  claim min(distance, 0) <= result <= max(distance, 0)
+  claim if step == steps { result == distance }
+
+  (part, whole) = (step * step * (3 * steps - 2 * step), steps * steps * steps)
+  prove whole - part == (steps - step) * (steps - step) * (steps + 2 * step)
+  prove 0 <= part <= whole
+  distance * part / whole
 }

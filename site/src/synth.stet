@@ -1,6 +1,6 @@
 // Turns the state of the guitar into samples.
 import math { tau }
-import ./copedent { Copedent, all_strings, string_count }
+import ./copedent { Copedent, StringNumber, all_strings, string_count }
 import ./reverb { Reverb }
 import ./steel { Steel }
 import ./voice { Cue, Voice }
@@ -15,6 +15,14 @@ const volume_seconds = 0.03
 pub data Controls { cues: List<Cue>, volume: F64, has_vibrato: Bool }
 
 pub fn cues(guitar: Steel, copedent: Copedent) -> List<Cue> {
+  claim result.size == string_count
+  claim every string: StringNumber {
+    cue = result[string - 1]
+    identical(cue.note, F64(guitar.pitch(copedent, string)) / 100.0)
+      and cue.picks == guitar.times_picked(string)
+      and (cue.life == 0.0) == not guitar.is_ringing(string)
+  }
+
   all_strings.map(string => Cue {
     note: F64(guitar.pitch(copedent, string)) / 100.0,
     life: guitar.life(string),
