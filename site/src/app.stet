@@ -7,8 +7,12 @@ import ./keyboard
 import ./pedalboard { Grips, Pedalboard }
 import ./pull_table { NeckChoice, PullTable }
 import ./sky { Sky }
+import ./steel { Steel }
 
 with Speakers = BrowserSpeakers {}
+
+// Nothing picks a string but a key, a string's own button, a grip or the tune.
+claim never uses Steel.pick except [keyboard.key_down, guitar.Pick, Grips, jukebox.play]
 
 // A finger counts as a press only when it lifts, so that's when it can start the sound.
 view Page() {

@@ -33,7 +33,8 @@ pub fn mute(strings: [StringNumber]) {
 }
 
 pub fn mute_all_but(kept: [StringNumber]) {
-  mute(all_strings.filter(string => not kept.has(string)))
+  @guitar.mute_all_but(kept)
+  @touches += 1
 }
 
 pub fn set_pedals(down: Pedals) {
@@ -78,6 +79,11 @@ pub action slide_to(fret: Fret) {
 }
 
 pub fn follow(route: Route) {
+  claim never uses Steel.pick
+  claim Steel.mute_all_but(kept: route.strings) called
+  claim Steel.set_pedals(down: route.down) called
+  claim slide_to(route.fret) called
+
   mute_all_but(route.strings)
   set_pedals(route.down)
   slide_to(route.fret)

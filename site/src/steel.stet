@@ -71,6 +71,18 @@ pub fn Steel.mute(edit self, string: StringNumber) {
   @ms_left[string - 1] = 0
 }
 
+pub fn Steel.mute_all_but(edit self, kept: [StringNumber]) {
+  claim every i, before in old @ms_left {
+    @ms_left[i] == if kept.has(i + 1) { before } else { 0 }
+  }
+
+  claim identical(self, Steel { ..old self, ms_left: @ms_left })
+
+  for string in 1..=string_count {
+    if not kept.has(string) { @ms_left[string - 1] = 0 }
+  }
+}
+
 pub fn Steel.fade(edit self, ms: Size) {
   claim every i, before in old @ms_left {
     @ms_left[i] == if ms < before { before - ms } else { 0 }
