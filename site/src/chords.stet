@@ -50,6 +50,14 @@ pub fn Chord.has(self, note: Int) -> Bool {
 
 // Whether these notes have every tone that the chord needs, and nothing from outside it.
 pub fn Chord.is_made_by(self, heard: [Int]) -> Bool {
+  spec tones = heard.map(note => (note - @root).floor_mod(12))
+  spec is_complete = every needed in @quality.needs { tones.has(needed) }
+  spec has_nothing_else = every tone in tones {
+    @quality.needs.any(needed => needed == tone) or (tone == 7 and @quality.may_add_fifth)
+  }
+
+  claim result == (is_complete and has_nothing_else)
+
   heard.all(note => @has(note))
     and @quality.needs.all(tone => heard.any(note => @tone(note) == tone))
 }
@@ -59,12 +67,30 @@ pub fn Chord.spell(self, note: Int) -> Text {
   notes.name_above(@root_name(), letter_steps[@tone(note)], note)
 }
 
+fn all_chords() -> List<Chord> {
+  claim every chord: Chord { result.has(chord) }
+
+  Quality.all.flat_map(on_every_root)
+}
+
+fn on_every_root(quality: Quality) -> List<Chord> {
+  claim every chord: Chord { result.has(chord) == (chord.quality == quality) }
+
+  pitch_classes.map(root => Chord { root, quality })
+}
+
 // Returns every chord that these notes make. The same notes can have several names, as C6 and Am7
 // do, so one whose root is in the bass comes first, and then the commoner kinds.
 pub fn made_by(heard: [Int]) -> List<Chord> {
-  claim every chord in result { chord.is_made_by(heard) }
+  claim every chord: Chord { result.has(chord) == chord.is_made_by(heard) }
+
+  // If any of the names has its root in the bass, the first one does.
+  claim if heard.min() is some(bass) {
+    every chord in result {
+      if (bass - chord.root) % 12 == 0 { result[0].root == chord.root }
+    }
+  }
 
   bass = heard.min() else return []
-  all_chords = Quality.all.flat_map(quality => pitch_classes.map(root => Chord { root, quality }))
-  all_chords.filter(chord => chord.is_made_by(heard)).sorted_by(chord => chord.tone(bass) != 0)
+  all_chords().filter(chord => chord.is_made_by(heard)).sorted_by(chord => chord.tone(bass) != 0)
 }

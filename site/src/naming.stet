@@ -11,6 +11,21 @@ pub data Naming { symbol: Text, words: Text, chord: Chord? = none, other_names: 
 
 // Where the notes have several names and `preferred` is one of them, it's the one that's used.
 pub fn of(heard: [Int], preferred: Chord? = none) -> Naming {
+  claim if result.chord is some(chord) {
+    chord.is_made_by(heard) and result.symbol == chord.symbol() and result.words == chord.words()
+  }
+
+  claim every chord in result.other_names { chord.is_made_by(heard) }
+
+  // A chord that's ringing gets a name, and none of its names is left out.
+  claim every chord: Chord {
+    if chord.is_made_by(heard) {
+      result.chord is not none and (result.chord == chord or result.other_names.has(chord))
+    }
+  }
+
+  claim if preferred is some(chord) and chord.is_made_by(heard) { result.chord == chord }
+
   names = chords.made_by(heard).sorted_by(chord => chord != preferred)
   chord = names.first() else return without_chord(heard)
   Naming { symbol: chord.symbol(), words: chord.words(), chord, other_names: names[1..] }

@@ -29,6 +29,50 @@ test "each kind of chord is known by its notes" {
   expect symbols([c, g]) == ["C5"]
 }
 
+// This is a chord book's page for C, with the commoner kinds first.
+const chord_book = [
+  ("", "C E G"), ("m", "C E♭ G"), ("7", "C E G B♭"), ("7", "C E B♭"), ("6", "C E G A"),
+  ("m7", "C E♭ G B♭"), ("m7", "C E♭ B♭"), ("maj7", "C E G B"), ("maj7", "C E B"),
+  ("sus4", "C F G"), ("sus2", "C D G"), ("dim", "C E♭ G♭"), ("aug", "C E G♯"),
+  ("9", "C D E G B♭"), ("9", "C D E B♭"), ("add9", "C D E G"), ("add9", "C D E"),
+  ("m6", "C E♭ G A"), ("m7♭5", "C E♭ G♭ B♭"), ("dim7", "C E♭ G♭ A"),
+  ("maj9", "C D E G B"), ("maj9", "C D E B"), ("7sus4", "C F G B♭"), ("5", "C G"),
+]
+
+const piano_keys = ["C", "C♯", "D", "E♭", "E", "F", "G♭", "G", "G♯", "A", "B♭", "B"]
+
+// Returns the root and the kind of each name, by moving the notes to C and looking them up.
+fn look_up(heard: [Int]) -> List<(Int, Text)> {
+  on_c = List.filled_by(12, root => {
+    keys = heard.map(note => (note - root) % 12).sorted()
+    keys.map(key => piano_keys[key]).join(" ")
+  })
+
+  var found = List<(Int, Text)>()
+  for (kind, keys) in chord_book {
+    for root in 0..12 {
+      if on_c[root] == keys { found.push((root, kind)) }
+    }
+  }
+
+  found
+}
+
+test "each of the 4,096 sets of notes has just the chord book's names, its bass's first" {
+  for set in 0..4096 {
+    var heard = List<Int>()
+    for key in reverse 0..12 {
+      if ((set >> key) & 1) == 1 { heard.push(60 + key) }
+    }
+
+    (expected, bass) = (look_up(heard), heard.last())
+    named = of(heard)
+    names = [named.chord].filter_map(chord => chord) + named.other_names
+    expect names.map(chord => (Int(chord.root), Text(chord.quality.symbol)))
+      == expected.filter(name => 60 + name.0 == bass) + expected.filter(name => 60 + name.0 != bass)
+  }
+}
+
 test "a seventh can do without its fifth, but not without its third or its root" {
   expect symbols([60, 64, 70]) == ["C7"]
   expect symbols([60, 67, 70]) == []
