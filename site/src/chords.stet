@@ -41,8 +41,14 @@ pub fn Chord.symbol(self) -> Text { "{@root_name()}{@quality.symbol}" }
 
 pub fn Chord.words(self) -> Text { "{@root_name()} {@quality.words}" }
 
-// Returns how far a note is above the root, in any octave.
-fn Chord.tone(self, note: Int) -> PitchClass { pitch_class(note - @root) }
+// Returns how far a note is above the root, in any octave. Dropping the octave first rules out an
+// overflow, which the search's proofs rely on.
+fn Chord.tone(self, note: Int) -> PitchClass {
+  claim never panics
+  claim result == (note - @root).floor_mod(12)
+
+  pitch_class(note % 12 - @root)
+}
 
 pub fn Chord.has(self, note: Int) -> Bool {
   @quality.needs.has(@tone(note)) or (@quality.may_add_fifth and @tone(note) == perfect_fifth)
@@ -57,6 +63,7 @@ pub fn Chord.is_made_by(self, heard: [Int]) -> Bool {
   }
 
   claim result == (is_complete and has_nothing_else)
+  claim never panics
 
   heard.all(note => @has(note))
     and @quality.needs.all(tone => heard.any(note => @tone(note) == tone))

@@ -2,12 +2,16 @@
 import ./chords { Chord }
 import ./copedent { Copedent, StringNumber }
 import ./pedals { Pedals, combination_count }
-import ./steel { BarPosition, Fret, all_frets, cents_per_fret }
+import ./steel { BarPosition, Fret, all_frets, cents_per_fret, last_fret }
+
+part proofs/routes
 
 // Where to put the bar and the pedals, and the strings that go on ringing there.
 pub data Route { fret: Fret, down: Pedals, strings: List<StringNumber> }
 
 pub fn Route.reaches(self, chord: Chord, copedent: Copedent) -> Bool {
+  claim never panics
+
   chord.is_made_by(@strings.map(string => copedent.note(string, @down) + @fret))
 }
 
@@ -37,8 +41,65 @@ pub fn Search.routes(self) -> List<Route> {
     }
   }
 
+  // Nobody is told to mute a string if there's any way to keep them all.
+  claim every route in result { route.strings == @ringing or @must_mute() }
+
+  // If there's none, each fret that can make the chord has a route, and no way there mutes fewer.
+  claim every way: Route {
+    if @must_mute() and @allows(way) {
+      any route in result { route.fret == way.fret and @kept_by(route) >= @kept_by(way) }
+    }
+  }
+
+  // No route is listed twice, and no fret has two that mute.
+  claim result.all_distinct(route => (route.fret, route.down))
+  claim if @must_mute() { result.all_distinct(route => route.fret) }
+
+  claim every route in result { @has_no_pedal_to_spare(route) }
+
   whole = all_frets.flat_map(fret => @whole_routes_at(fret))
-  if whole.is_empty() { all_frets.filter_map(fret => @muted_route_at(fret)) } else { whole }
+  prove whole.all_distinct(route => (route.fret, route.down))
+  prove if whole.first() is some(route) { @works(route.fret, route.down) }
+  prove whole.is_empty() == @must_mute()
+  if not whole.is_empty() { return whole }
+
+  var muted = List<Route>()
+  for fret in 0..=last_fret {
+    invariant every route in muted { route.fret < fret }
+    invariant every way: Route {
+      if way.fret < fret and @allows(way) {
+        any route in muted { route.fret == way.fret and @kept_by(route) >= @kept_by(way) }
+      }
+    }
+
+    if @muted_route_at(fret) is some(route) { muted.push(route) }
+  }
+
+  muted
+}
+
+spec fn Search.must_mute(self) -> Bool {
+  every fret: Fret {
+    every down: Pedals { not @works(fret, down) }
+  }
+}
+
+// Whether this is a way to the chord without picking, whatever it mutes.
+spec fn Search.allows(self, way: Route) -> Bool {
+  way.reaches(@chord, @copedent) and every string in way.strings { @ringing.has(string) }
+}
+
+spec fn Search.kept_by(self, route: Route) -> Int {
+  @ringing.count(string => route.strings.has(string))
+}
+
+// Whether letting up any one or more of its pedals would lose the chord.
+spec fn Search.has_no_pedal_to_spare(self, route: Route) -> Bool {
+  every fewer: Pedals {
+    if fewer.is_within(route.down) and fewer != route.down {
+      not Route { ..route, down: fewer }.reaches(@chord, @copedent)
+    }
+  }
 }
 
 fn Search.works(self, fret: Fret, down: Pedals) -> Bool {
@@ -56,6 +117,9 @@ fn Search.whole_routes_at(self, fret: Fret) -> List<Route> {
       any route in result { route.down.is_within(down) }
     }
   }
+
+  claim result.all_distinct(route => (route.fret, route.down))
+  claim every route in result { @has_no_pedal_to_spare(route) }
 
   // Counting upward comes to each combination before any that adds pedals to it.
   var found = List<Route>()
@@ -77,20 +141,62 @@ fn Search.whole_routes_at(self, fret: Fret) -> List<Route> {
 
 // Returns the route to a fret that mutes the fewest strings, and then uses the fewest pedals.
 fn Search.muted_route_at(self, fret: Fret) -> Route? {
-  claim if result is some(route) { route.reaches(@chord, @copedent) }
   claim if result is some(route) {
-    every string in route.strings { @ringing.has(string) }
+    route.fret == fret and @allows(route) and @has_no_pedal_to_spare(route)
+  }
+
+  claim every way: Route {
+    if way.fret == fret and @allows(way) {
+      result is some(route) and @kept_by(route) >= @kept_by(way)
+    }
+  }
+
+  found = @muted_routes_at(fret)
+  best = copy found.min_by(route => (-route.strings.size, route.down.list().size))
+  prove every way: Route {
+    if way.fret == fret and @allows(way) { best is some(route) and @beats(route, way) }
+  } by {
+    muting_more_never_helps(self, way)
+    prove found.has(@muting_what_clashes(fret, way.down))
+  }
+
+  if best is some(route) {
+    proof the_best_has_no_pedal_to_spare(self, route)
+  }
+
+  best
+}
+
+// Returns a route for each combination of pedals that can make the chord at a fret.
+fn Search.muted_routes_at(self, fret: Fret) -> List<Route> {
+  claim every route in result {
+    route.fret == fret and @allows(route) and route.strings.size == @kept_by(route)
+  }
+
+  claim every down: Pedals {
+    route = @muting_what_clashes(fret, down)
+    if route.reaches(@chord, @copedent) { result.has(route) }
   }
 
   var found = List<Route>()
   for bits in 0..combination_count {
-    down = Pedals { bits: u8(bits) }
-    strings = @ringing.filter(string => @chord.has(@copedent.note(string, down) + fret))
-    route = Route { fret, down, strings }
+    invariant every tried: Pedals {
+      earlier = @muting_what_clashes(fret, tried)
+      if tried.bits < bits and earlier.reaches(@chord, @copedent) { found.has(earlier) }
+    }
+
+    route = @muting_what_clashes(fret, Pedals { bits: u8(bits) })
     if route.reaches(@chord, @copedent) { found.push(route) }
   }
 
-  found.min_by(route => (-route.strings.size, route.down.list().size))
+  found
+}
+
+fn Search.muting_what_clashes(self, fret: Fret, down: Pedals) -> Route {
+  claim result.strings.size == @kept_by(result)
+
+  strings = @ringing.filter(string => @chord.has(@copedent.note(string, down) + fret))
+  Route { fret, down, strings }
 }
 
 // Puts the routes in order of least bar movement, and those that tie in order of least footwork.
