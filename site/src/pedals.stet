@@ -64,6 +64,8 @@ pub fn Pedals.except(self, other: Pedals) -> Pedals {
 
 // Returns how many pedals have to be pressed or released to get from these to the others.
 pub fn Pedals.changes_to(self, other: Pedals) -> Int {
+  claim result == other.except(self).list().size + @except(other).list().size
+
   Pedal.all.count(pedal => @has(pedal) != other.has(pedal))
 }
 

@@ -1,8 +1,9 @@
 // Finds the ways to turn the strings that are ringing into another chord, without picking again.
 import ./chords { Chord }
 import ./copedent { Copedent, StringNumber }
+import ./naming
 import ./pedals { Pedals, combination_count }
-import ./steel { BarPosition, Fret, all_frets, cents_per_fret, last_fret }
+import ./steel { BarPosition, Fret, Steel, all_frets, cents_per_fret, last_fret }
 
 part proofs/routes
 
@@ -206,5 +207,35 @@ pub fn ranked(routes: [Route], bar: BarPosition, down: Pedals) -> List<Route> {
     (result[i - 1].fret * 100 - bar).abs() <= (result[i].fret * 100 - bar).abs()
   }
 
+  claim every i in 1..result.size {
+    if result[i - 1].travel(bar) == result[i].travel(bar) {
+      down.changes_to(result[i - 1].down) <= down.changes_to(result[i].down)
+    }
+  }
+
   routes.sorted_by(route => (route.travel(bar), down.changes_to(route.down)))
+}
+
+// Nobody who takes the first suggestion slides farther than they had to, to keep every string.
+pub proof fn the_first_suggestion_is_the_nearest(search: Search, guitar: Steel, way: Route) {
+  require way.strings == search.ringing and way.reaches(search.chord, search.copedent)
+
+  spec listed = ranked(search.routes(), guitar.bar, guitar.down)
+  claim listed.first() is some(first) and first.travel(guitar.bar) <= way.travel(guitar.bar)
+
+  prove search.works(way.fret, way.down)
+}
+
+// The search and the readout never disagree. A route reaches a chord just if a guitar that has
+// followed it would be given that chord's name.
+pub proof fn a_route_ends_at_its_name(
+  route: Route,
+  chord: Chord,
+  copedent: Copedent,
+  guitar: Steel,
+) {
+  require guitar.bar == route.fret * 100 and guitar.down == route.down
+  require guitar.ringing() == route.strings
+  claim route.reaches(chord, copedent)
+    == (naming.of(guitar.heard(copedent), preferred: chord).chord == chord)
 }
