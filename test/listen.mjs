@@ -20,6 +20,13 @@ function eavesdrop() {
   };
 }
 
+// This runs in the page too.
+function choose(label, value) {
+  const select = document.querySelector(`[aria-label="${label}"]`);
+  select.value = value;
+  for (const type of ["input", "change"]) select.dispatchEvent(new Event(type, { bubbles: true }));
+}
+
 await withPage(async () => {
   await send("Runtime.evaluate", { expression: `(${eavesdrop})()` });
 
@@ -32,4 +39,11 @@ await withPage(async () => {
   await expectSoon("D to come back", "hears(392) && hears(293.7) && !hears(329.6)");
   await key("keyDown", "x", "KeyX");
   await expectSoon("silence", "!hears(392) && !hears(293.7)");
+
+  await key("keyDown", "4", "Digit4");
+  await send("Input.dispatchKeyEvent", { type: "rawKeyDown", key: "ArrowRight", code: "ArrowRight" });
+  await expectSoon("the bar to raise G to G♯", "hears(415.3) && !hears(392)");
+  await send("Runtime.evaluate", { expression: `(${choose})("Pedal A on string 4", "3")` });
+  await key("keyDown", "a", "KeyA");
+  await expectSoon("the edited pedal to raise G♯ to B", "hears(493.9) && !hears(415.3)");
 });

@@ -54,6 +54,24 @@ test "a pedal bends the sound of its own string, and leaves the other alone" {
   expect has_tone(released, e) and has_tone(released, b) and not has_tone(released, c_sharp)
 }
 
+test "each of the ten strings sounds its own pitch" {
+  open_hz = [369.99, 311.13, 415.3, 329.63, 246.94, 207.65, 185.0, 164.81, 146.83, 123.47]
+  for string in all_strings {
+    var synth = Synth(rate), guitar = Steel(0)
+    guitar.pick(string)
+    expect has_tone(listen(edit synth, guitar), open_hz[string - 1])
+  }
+}
+
+test "a pedal or the bar bends a string without striking it again" {
+  var synth = Synth(rate), guitar = Steel(5)
+  guitar.pick(4)
+  first = strength(listen(edit synth, guitar), 440.0)
+  if each(true, false) { guitar.set_pedals(Pedals([:f])) } else { guitar.move_bar(600) }
+  bent = listen(edit synth, guitar)
+  expect has_tone(bent, 466.16) and strength(bent, 466.16) < 0.9 * first
+}
+
 test "the bar is heard on the frets and between them" {
   var synth = Synth(rate), guitar = Steel(5)
   guitar.pick(4)
