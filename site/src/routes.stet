@@ -158,7 +158,6 @@ fn Search.muted_route_at(self, fret: Fret) -> Route? {
     if way.fret == fret and @allows(way) { best is some(route) and @beats(route, way) }
   } by {
     muting_more_never_helps(self, way)
-    prove found.has(@muting_what_clashes(fret, way.down))
   }
 
   if best is some(route) {

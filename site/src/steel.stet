@@ -195,6 +195,8 @@ fn eased(distance: Int, step: Int, steps: Int) -> Int {
   claim if step == steps { result == distance }
 
   (part, whole) = (step * step * (3 * steps - 2 * step), steps * steps * steps)
+
+  // What's left of the slide is a square times a positive number, so it's never negative.
   prove whole - part == (steps - step) * (steps - step) * (steps + 2 * step)
   prove 0 <= part <= whole
   distance * part / whole

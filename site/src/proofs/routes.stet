@@ -20,9 +20,7 @@ proof fn muting_more_never_helps(search: Search, way: Route) {
     search.chord.has(heard[i]) and fullest.strings.has(way.strings[i])
   }
 
-  prove every string in way.strings { fullest.strings.has(string) }
   spec all_heard = fullest.strings.map(string => search.copedent.note(string, way.down) + way.fret)
-  prove every note in all_heard { search.chord.has(note) }
   prove every note in heard { all_heard.has(note) }
   adding_its_own_notes_keeps_a_chord(search.chord, heard, all_heard)
 }
