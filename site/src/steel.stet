@@ -96,7 +96,7 @@ pub fn Steel.fade(edit self, ms: Size) {
 // A player's volume pedal brings a fading string back up, but not one that has stopped.
 pub fn Steel.swell(edit self, ms: Size) {
   claim every string: StringNumber { @is_ringing(string) == (old self).is_ringing(string) }
-  claim every i, before in old @ms_left { @ms_left[i] >= before }
+  claim every i, before in old @ms_left { before == 0 or @ms_left[i] == min(before + ms, 15_000) }
   claim identical(self, Steel { ..old self, ms_left: @ms_left })
 
   for edit left in @ms_left {

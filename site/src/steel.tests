@@ -39,3 +39,8 @@ test "a slide never turns back, and ends on its fret" (from: BarPosition, to: Fr
   expect path.last() == to * 100
   expect path == path.sorted() or path == path.sorted().reversed()
 }
+
+test "a slide never jumps as much as a fret" (from: BarPosition, to: Fret) {
+  path = [from] + slide(from, to)
+  for i in 1..path.size { expect (path[i] - path[i - 1]).abs() < 100 }
+}

@@ -10,8 +10,9 @@ fn listen(
   guitar: Steel,
   copedent: Copedent = e9,
   volume: F64 = 0.8,
+  has_vibrato: Bool = false,
 ) -> List<F64> {
-  synth.follow(Controls { cues: cues(guitar, copedent), volume, has_vibrato: false })
+  synth.follow(Controls { cues: cues(guitar, copedent), volume, has_vibrato })
   var heard = List<F64>(), block = List.filled(256, F32(0.0))
   for _ in 0..128 {
     synth.fill(edit block)
@@ -78,6 +79,13 @@ test "the bar is heard on the frets and between them" {
   expect has_tone(listen(edit synth, guitar), 440.0)
   guitar.move_bar(550)
   expect has_tone(listen(edit synth, guitar), 452.89)
+}
+
+test "vibrato changes the sound, and leaves it in tune" {
+  var plain = Synth(rate), wavering = Synth(rate), guitar = Steel(5)
+  guitar.pick(4)
+  heard = listen(edit wavering, guitar, has_vibrato: true)
+  expect has_tone(heard, 440.0) and heard != listen(edit plain, guitar)
 }
 
 test "it's silent before a pick, after a mute, and with the volume off" {
