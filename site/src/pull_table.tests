@@ -31,6 +31,7 @@ test "suggestions use the edited table" {
   tab.press("z")
   tab.type("Pedal B on string 10", "+2")
   expect tab.texts(css(".route .place"))[0] == "Fret 3 · B"
+  expect tab.texts(css("li:first-child .tones span")) == ["C", "G", "E"]
 }
 
 test "keys play the guitar from inside the table, and don't edit it" {

@@ -32,6 +32,16 @@ test "a pedal bends only its own string's line, and each chord is labeled" {
   expect tab.texts(css(".span")) == ["G", "G5", "G·E"]
 }
 
+test "the lines follow the edited table" {
+  tab = open_tab("/")
+  tab.type("Pedal A on string 5", "−1")
+  press_each(tab, "4 5 8")
+  wait(1s)
+  tab.key_down("a")
+  wait(1s)
+  expect ends(tab, 5) == ("41.7", "50.0")
+}
+
 test "the picture waits through a silence, and leaves a gap for it" {
   tab = open_tab("/")
   tab.press("q")
