@@ -26,29 +26,55 @@ needs an https address or localhost.
 
 ## The rules
 
-**Proved,** for any table and any pedals:
+**Proved,** for any table, any pedals and any place of the bar:
 
-- A pedal moves each string by exactly the semitones listed for it, so it leaves the others alone.
-  Releasing it puts them back.
-- Pulls on one string add together.
-- Editing a pull changes nothing else in the table.
-- Moving the bar or a pedal never picks a string or stops one.
-- A suggestion uses only strings that the search was told are ringing, and they make the chord that
-  was asked for. Which notes count as a chord is only tested.
-- Every fret and combination of pedals that reaches the chord on all those strings is found, unless
-  it only adds pedals to one that's found at the same fret.
-- Ranking puts the least bar movement first, and drops nothing.
+- **Pedals.** A pedal moves each string's pitch by exactly the semitones listed for it, so it leaves
+  the others alone, and releasing it puts them back. Pulls on one string add together, and the bar
+  raises every string alike.
+- **The table.** Editing a pull or tuning a string changes nothing else in it.
+- **Ringing.** Only a pick starts a string or strikes it again. A pick or a mute leaves the other
+  strings alone, and setting the bar or the pedals stops none. A string has 15 seconds from its pick.
+  Nothing on the page picks but the keyboard, the strings' ends, the grips and the tune, so a
+  suggestion never does.
+- **Slides.** A slide's path never overshoots, and ends exactly on its fret.
+- **Sound.** The synthesizer's cues have each string's pitch and count of picks, and are silent for
+  just the strings that have stopped.
+- **Names.** The notes that are named are those of the ringing strings, at the nearest fret. If they
+  make a chord, it gets every name that it has and no other, led by the one that was asked for if
+  that's among them.
+- **Suggestions.**
+  - Each uses only strings that the search was told are ringing. A guitar with that fret, those
+    pedals and those strings gets the name of the chord that was asked for.
+  - Every fret and combination of pedals that reaches the chord on all those strings is found, unless
+    it only adds pedals to one that's found at the same fret.
+  - None mutes a string if there's any way to keep them all. If there's no such way, each fret that
+    can make the chord has one, which mutes as few strings as possible.
+  - None is listed twice, or has a pedal that it could do without.
+  - Ranking puts the least bar movement first, then the fewest pedal changes, and drops nothing. No
+    way that keeps every string is nearer than the first.
+
+**Where the proofs stop.** They're about the rules' values, and not about what the page draws or the
+speakers play. They take the table of each chord's tones as given. Those about who may pick, and about
+what choosing a suggestion calls, rely on Stet's experimental model of a page. Most don't rule out a
+panic.
 
 **Only tested:**
 
-- Each kind of chord's notes, name and spelling, against answers written by hand.
-- That the page gives the search the ringing strings and the current table, and shows its answers,
-  directions and pins rightly. The order of ties, and when muting is offered.
-- That the bar raises every string alike, and that strings die away on time.
-- The keys, the pointer and touch, with interrupted gestures. Saving and Undo, the tunes, the lines
-  in the sky, and the fit on small screens.
-- The sound. synth.tests measures pitches in the samples, and test/listen.mjs listens to the built
-  page. Nobody has yet judged its tone by ear.
+- Which notes make each kind of chord, and the order of its other names, for all 4,096 sets of notes
+  against a chord book written by hand. How names and notes are spelled.
+- That the page gives the rules the ringing strings and the current table, and shows their answers,
+  directions and pins rightly. player.tests plays random sessions against a plain model.
+- That the page's timers fade the strings on time, and take the bar along the whole of a slide. That
+  a slide is smooth, and never turns back.
+- The keys, including which of them pick. The pointer and touch, with interrupted gestures. A double
+  click on a suggestion, in finder.tests and test/double_click.mjs.
+- The standard tables, changing necks, saving and Undo, the tunes, the lines in the sky, and the fit
+  on small screens.
+- The sound that's made from the cues. synth.tests measures pitches in the samples, and
+  test/listen.mjs listens to the built page. Nobody has yet judged its tone by ear.
+
+**Checked as it runs:** the limits on a saved table's pulls and tunings. If one is broken, the page
+uses the standard tables.
 
 ## Where the brief was silent
 
@@ -64,14 +90,15 @@ needs an https address or localhost.
 - A 7, m7, maj7, 9, maj9 or add9 chord may leave out its fifth. Notes with several names, such as C6
   and Am7, go by the one that was asked for, or else by their bass, and the others are listed.
 - There are 24 frets. A pull is at most an octave, and a string is tuned from C2 to C5.
-- The tunes use your table, so they change when it does. Changing necks mutes and releases everything.
+- The tunes use your table, so they change when it does. Changing necks mutes and releases everything,
+  in every tab.
 
 ## The code
 
 It's all in site/src.
 
 - **Rules,** with no vars or views: pedals, copedent (the table), necks, steel, notes, chords, naming,
-  routes, directions, grips, frets, trail and tunes.
+  routes, directions, grips, frets, trail and tunes. proofs/routes has the search's lemmas.
 - **Sound:** voice, reverb and synth make the samples, and amplifier runs them on the audio thread.
 - **State:** player, setup and keyboard.
 - **Views:** app, sky, readout, guitar, fretboard, pedalboard, finder, pull_table and jukebox.
