@@ -41,6 +41,10 @@ export function send(method, params) {
 
 export const key = (type, key, code) => send("Input.dispatchKeyEvent", { type, key, code, text: key });
 
+// Returns an expression for the page, which is true if just these pedals are down.
+export const areDown = (letters) =>
+  `[...document.querySelectorAll("[aria-pressed=true] .plate")].map((it) => it.textContent).join("") === "${letters}"`;
+
 export async function expectSoon(what, expression) {
   for (let tries = 0; tries < 100; tries++) {
     if ((await send("Runtime.evaluate", { expression }))?.result.value === true) return;

@@ -2,13 +2,11 @@
 // A slow double click on a suggestion counts once. A page test's double click takes no time, so
 // nothing can happen between its halves.
 import { setTimeout as sleep } from "node:timers/promises";
-import { expectSoon, key, send, withPage } from "./chromium.mjs";
+import { areDown, expectSoon, key, send, withPage } from "./chromium.mjs";
 
 const longerThanAnySlideMs = 1200;
 
 const isAt = (fret) => `document.querySelector(".position").textContent === "Fret ${fret}"`;
-const areDown = (letters) =>
-  `[...document.querySelectorAll("[aria-pressed=true] .plate")].map((it) => it.textContent).join("") === "${letters}"`;
 
 // This runs in the page.
 function middleOf(row) {
