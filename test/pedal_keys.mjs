@@ -1,33 +1,77 @@
 #!/usr/bin/env node
-// Letting go of a pedal's key lifts the pedal. A page test can't change the keyboard's layout.
+// Letting go of a pedal's key lifts that pedal, whatever has happened since it went down.
+// A page test can't change the keyboard's layout.
 import { areDown, expectSoon, key, send, withPage } from "./chromium.mjs";
+
+// There's one of each kind of control here, apart from those that set the pedals themselves.
+const controls = [
+  ".fretboard", ".pick", ".grips button", ".choices button", "[role=switch]", "[type=range]",
+  "[aria-label='Tuning of string 5']", "[aria-label='Pedal A on string 5']",
+];
 
 // This runs in the page.
 function reveal(selector) {
   const control = document.querySelector(selector);
   control.scrollIntoView({ block: "center", behavior: "instant" });
+  control.focus();
   const { x, y, width, height } = control.getBoundingClientRect();
   return { x: x + width / 2, y: y + height / 2 };
 }
 
-async function click(selector) {
-  const { result } = await send("Runtime.evaluate", { expression: `(${reveal})("${selector}")`, returnByValue: true });
+async function click(place, button) {
   for (const type of ["mousePressed", "mouseReleased"]) {
-    await send("Input.dispatchMouseEvent", { type, ...result.value, button: "left", clickCount: 1 });
+    await send("Input.dispatchMouseEvent", { type, ...place, button, clickCount: 1 });
   }
 }
 
-await withPage(async () => {
-  await key("keyDown", "a", "KeyA");
-  await expectSoon("pedal A to go down", areDown("A"));
-  await click("[aria-label='Pedal A on string 5']");
-  await expectSoon("its list to open", `document.querySelector("select:open") !== null`);
-  await key("keyUp", "a", "KeyA");
-  await expectSoon("pedal A to lift while the list is open", areDown(""));
+async function press(key, windowsVirtualKeyCode, text) {
+  for (const type of ["keyDown", "keyUp"]) await send("Input.dispatchKeyEvent", { type, key, windowsVirtualKeyCode, text });
+}
 
-  // On a French Mac, A is where Q would be, and types æ once Option is down.
-  await key("keyDown", "a", "KeyQ");
-  await expectSoon("pedal A to go down", areDown("A"));
-  await key("keyUp", "æ", "KeyQ");
-  await expectSoon("pedal A to lift with Option down", areDown(""));
+async function hold(letter, typed = letter, code = `Key${letter}`) {
+  await key("keyDown", typed, code);
+  await expectSoon(`${typed} on ${code} to press ${letter}`, areDown(letter));
+}
+
+async function tryEachControl() {
+  for (const selector of controls) {
+    for (const use of [(place) => click(place, "left"), () => press(" ", 32, " ")]) {
+      const { result } = await send("Runtime.evaluate", { expression: `(${reveal})("${selector}")`, returnByValue: true });
+      await hold("A");
+      await use(result.value);
+      await expectSoon(`any list on ${selector} to open`, `document.querySelector("${selector}").matches(":open, :not(select)")`);
+      await expectSoon(`A to stay down on ${selector}`, areDown("A"));
+      await key("keyUp", "a", "KeyA");
+      await expectSoon(`A to lift on ${selector}`, areDown(""));
+      await press("Escape", 27);
+    }
+  }
+}
+
+// A modifier, or a change of layout, changes what a key types while it's held.
+async function tryEachLayout() {
+  for (const letter of "ABCDEFGV") {
+    for (const [typed, code] of [[letter, `Key${letter}`], [letter, "KeyQ"], [letter, "Period"], ["ф", `Key${letter}`]]) {
+      for (const typedLater of [letter.toLowerCase(), "æ", "j", "@"]) {
+        await hold(letter, typed, code);
+        await key("keyUp", letter, "KeyM");
+        await expectSoon(`another key to leave ${letter} down`, areDown(letter));
+        await key("keyUp", typedLater, code);
+        await expectSoon(`${letter} to lift when ${code} comes up as ${typedLater}`, areDown(""));
+      }
+    }
+  }
+}
+
+// The browser's menu takes the keyboard, so the page would never hear the key come up.
+async function tryTheContextMenu() {
+  await hold("A");
+  await click({ x: 2, y: 2 }, "right");
+  await expectSoon("A to lift for the context menu", areDown(""));
+}
+
+await withPage(async () => {
+  await tryEachControl();
+  await tryEachLayout();
+  await tryTheContextMenu();
 });
