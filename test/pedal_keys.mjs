@@ -48,6 +48,19 @@ async function tryEachControl() {
   }
 }
 
+// A and B are notes in this list too, and mustn't choose one.
+async function tryPlayingOverAList() {
+  const selector = "[aria-label='Tuning of string 4']";
+  await send("Runtime.evaluate", { expression: `(${reveal})("${selector}")` });
+  await press(" ", 32, " ");
+  await hold("B");
+  await press("ArrowDown", 40);
+  await press("Enter", 13, "\r");
+  await expectSoon("string 4 to go from E to D♯", `document.querySelectorAll(".keyhead span")[3].textContent === "D♯"`);
+  await key("keyUp", "b", "KeyB");
+  await expectSoon("B to lift after an edit", areDown(""));
+}
+
 // A modifier, or a change of layout, changes what a key types while it's held.
 async function tryEachLayout() {
   for (const letter of "ABCDEFGV") {
@@ -72,6 +85,7 @@ async function tryTheContextMenu() {
 
 await withPage(async () => {
   await tryEachControl();
+  await tryPlayingOverAList();
   await tryEachLayout();
   await tryTheContextMenu();
 });

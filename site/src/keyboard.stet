@@ -1,7 +1,7 @@
 // Plays the guitar from the computer's keys.
 import ./copedent { StringNumber, all_strings }
 import ./grips { Grip }
-import ./pedals { Pedal, Pedals }
+import ./pedals { Pedal }
 import ./player
 import ./setup
 
@@ -13,11 +13,11 @@ type Command =
   | grip(Grip)
   | hold(Pedal)
 
-// These are the pedals whose keys are down. Others may have been latched with the pointer.
-var held = Pedals {}
+// These are the pedals whose keys are down. Others may have been latched with the pointer. Each has
+// its key's place on the keyboard, since what a key types can change before it's let go.
+var held = Map<Pedal, Text>()
 
-// A key that types no English letter, as on a Russian keyboard or with Option held on a Mac, goes
-// by its place instead. Otherwise its pedal couldn't be pressed, or would stick.
+// A key that types no English letter, as on a Russian keyboard, goes by its place instead.
 fn letter_of(event: KeyEvent) -> Text {
   if event.key.size == 1 { event.key.upper_ascii() } else { event.code.strip_prefix("Key") else "" }
 }
@@ -58,27 +58,29 @@ pub fn key_down(event: KeyEvent) {
     :step_bar(frets) => player.step_bar(frets)
     :grip(grip) => player.pick(grips.strings_of(setup.neck, grip))
     :hold(pedal) => {
-      @held = @held.plus(pedal)
+      @held[pedal] = event.code
       player.press(pedal)
     }
   }
 }
 
 pub fn key_up(event: KeyEvent) {
-  pedal = pedal_for(event) else return
-  if @held.has(pedal) { player.release(pedal) }
-  @held = @held.minus(pedal)
+  for pedal, code in @held {
+    if code == event.code { player.release(pedal) }
+  }
+
+  @held.retain((_, code) => code != event.code)
 }
 
 fn release_held() {
-  for pedal in @held.list() { player.release(pedal) }
-  @held = Pedals {}
+  for pedal in @held.keys() { player.release(pedal) }
+  @held.clear()
 }
 
-// A key that's let go in another window is never reported.
+// A key that's let go in another window, or in the browser's menu, is never reported.
 task release_on_leaving {
   loop {
-    await Window.wait_for(["blur"])
+    await Window.wait_for(["blur", "contextmenu"])
     release_held()
   }
 }

@@ -23,3 +23,13 @@ select:hover { border-color: var(--lamp) }
 select:is(.raised, .lowered) { background: color-mix(in srgb, var(--bend) 20%, transparent); color: var(--bend); font-weight: 700 }
 select.pulling { background: var(--bend); color: var(--ink) }
 option { background: var(--panel); color: var(--cream) }
+
+/* The browser's own list would keep the keys, and leave a pedal stuck. This one is in the page. */
+@supports (appearance: base-select) {
+  select, select::picker(select) { appearance: base-select }
+  select { align-items: center }
+  select::picker-icon { display: none }
+  select::picker(select) { border-color: var(--lamp); border-radius: 6px }
+  option:is(:hover, :focus) { outline: none; background: var(--lamp); color: var(--ink) }
+  @media (pointer: coarse) { option { min-height: 40px } }
+}
