@@ -92,3 +92,11 @@ test "each grip picks the strings that it lists" {
     expect ringing_notes(tab) == expected
   }
 }
+
+test "one finger can pick a grip while another holds a pedal" {
+  tab = open_tab("/")
+  tab.finger_down("Pedal A", 40.0, 40.0)
+  tab.finger_down("High grip", 20.0, 10.0, finger: 2)
+  tab.finger_up(finger: 2)
+  expect chord(tab) == "Em"
+}
