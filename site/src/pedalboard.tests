@@ -93,10 +93,32 @@ test "each grip picks the strings that it lists" {
   }
 }
 
-test "one finger can pick a grip while another holds a pedal" {
+test "each button that plays the guitar works while another finger is down" {
+  set_time_limit(120s)
   tab = open_tab("/")
-  tab.finger_down("Pedal A", 40.0, 40.0)
-  tab.finger_down("High grip", 20.0, 10.0, finger: 2)
-  tab.finger_up(finger: 2)
-  expect chord(tab) == "Em"
+  press_each(tab, "1 9")
+  tab.press_in("Lever D", "enter")
+
+  // The warning that there's no sound would cover some of these.
+  tab.click(css(".toast button"))
+  (held, x) = each(("Bar", 2.0), ("Lever V", 40.0))
+  tab.finger_down(held, x, 40.0)
+
+  buttons = Grip.all.map(grip => "{grip.title} grip")
+    + ["Mute all"]
+    + all_strings.map(string => "Pick string {string}")
+    + Pedal.all.map(pedal => pedal.title()).filter(title => title != held)
+    + ["Release all"]
+
+  var dead = List<Text>()
+  for button in buttons {
+    // This leaves each grip a string to start.
+    press_each(tab, "shift+4 shift+6")
+    before = (ringing_notes(tab), pedals_down(tab))
+    tab.finger_down(button, 20.0, 10.0, finger: 2)
+    tab.finger_up(finger: 2)
+    if (ringing_notes(tab), pedals_down(tab)) == before { dead.push(button) }
+  }
+
+  expect dead == []
 }
