@@ -15,13 +15,13 @@ pub view Pedalboard() {
     <div class="advice">
       <small class="wide-only">"Hold a letter key, or tap a pedal to latch it."</small>
       <small class="narrow-only">"Hold a pedal, or tap to latch it."</small>
-      <button
+      <PlayingButton
         class="small"
-        disabled={player.down == Pedals {}}
-        on.click={player.set_pedals(Pedals {})}
+        is_disabled={player.down == Pedals {}}
+        on.press={player.set_pedals(Pedals {})}
       >
         "Release all"
-      </button>
+      </PlayingButton>
     </div>
   </section>
 }
@@ -76,14 +76,27 @@ pub view Grips() {
   <div class="grips" role="group" aria-label="Pick several strings">
     for grip in Grip.all {
       strings = grips.strings_of(setup.neck, grip)
-      <button aria-label="{grip.title} grip" on.click={player.pick(strings)}>
+      <PlayingButton aria-label="{grip.title} grip" on.press={player.pick(strings)}>
         <kbd>{grip.key}</kbd>
         "{grip.title} grip"
         <small>{strings.map(string => "{string}").join(" ")}</small>
-      </button>
+      </PlayingButton>
     }
-    <button aria-label="Mute all" on.click={player.mute(all_strings)}>
+    <PlayingButton aria-label="Mute all" on.press={player.mute(all_strings)}>
       <kbd>"X"</kbd>"Mute all"
-    </button>
+    </PlayingButton>
   </div>
+}
+
+// This acts as it's pressed, since a browser sends no click while another finger is down.
+view PlayingButton(is_disabled: Bool = false, children: view(), on.press, ...button) {
+  <button
+    ...
+    style.touch-action="none"
+    disabled={is_disabled}
+    on.pointerdown={if event.button == 0 and not is_disabled { on.press() }}
+    on.click={if event.click_count == 0 { on.press() }}
+  >
+    children()
+  </button>
 }

@@ -90,10 +90,15 @@ test "each grip picks the strings that it lists" {
     tab.click("Mute all")
     tab.click(label)
     expect ringing_notes(tab) == expected
+    tab.press_in("Mute all", "enter")
+    tab.right_click(label)
+    expect ringing_notes(tab) == ""
+    tab.press_in(label, "enter")
+    expect ringing_notes(tab) == expected
   }
 }
 
-test "each button that plays the guitar works while another finger is down" {
+test "each of the guitar's own buttons works while another finger is down" {
   set_time_limit(120s)
   tab = open_tab("/")
   press_each(tab, "1 9")
