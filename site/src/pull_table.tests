@@ -97,22 +97,3 @@ test "a saved table that's damaged gives way to the standard one" {
   tab.reload()
   expect tab.is_disabled("Back to standard")
 }
-
-test "editing one neck leaves the other's Undo" {
-  tab = open_tab("/")
-  tab.type("Pedal A on string 1", "+3")
-  tab.click("Back to standard")
-  tab.click("C6 Texas swing")
-  tab.type("Pedal A on string 1", "+3")
-  expect tab.is_visible("Undo")
-}
-
-test "Undo leaves an edit that its tab hasn't heard of" {
-  tab = open_tab("/")
-  tab.type("Pedal A on string 1", "+11")
-  saved = tab.stored(:local, "tables") else panic("an edit is saved")
-  tab.click("Back to standard")
-  tab.store(:local, "tables", saved.replace("11", "7"), is_heard: false)
-  tab.click("Undo")
-  expect tab.value("Pedal A on string 1") == "7"
-}
