@@ -35,7 +35,11 @@ pub view PullTable() {
           "Pulls are in semitones, and those on one string add together. Your table for {setup.neck.title} is saved in this browser."
         </p>
       </hgroup>
-      <button class="end" disabled={setup.is_standard} on.click={setup.restore_standard()}>
+      <button
+        class="end"
+        disabled={setup.is_standard}
+        on.click={setup.restore_standard(setup.neck)}
+      >
         "Back to standard"
       </button>
     </header>

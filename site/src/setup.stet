@@ -20,7 +20,7 @@ fn Tables.on(self, neck: Neck) -> edit Copedent {
   }
 }
 
-live tables = storage.slot("tables", Tables {}, on.outside_change: restore_standard.stop())
+live tables = storage.slot("tables", Tables {})
 live chosen_neck = storage.slot("neck", Neck.e9)
 
 pub live neck = @chosen_neck.value
@@ -30,24 +30,32 @@ pub live is_standard = @copedent == @neck.standard_copedent()
 pub fn choose_neck(chosen: Neck) { @chosen_neck.set(chosen) }
 
 pub fn set_pull(pedal: Pedal, string: StringNumber, pull: Pull) {
-  restore_standard.stop()
   edited = @neck
   @tables.change(it => it.on(edited).set_pull(pedal, string, pull))
 }
 
 pub fn tune(string: StringNumber, note: OpenNote) {
-  restore_standard.stop()
   edited = @neck
   @tables.change(it => it.on(edited).tune(string, note))
 }
 
-// Any later edit stops this, which takes the Undo away before it can erase that edit.
-pub action restore_standard() {
-  restart if running
+pub action restore_standard(edited: Neck) {
+  restart if running for edited
 
-  (edited, before) = (@neck, @copedent)
-  @tables.change(it => it.on(edited) = edited.standard_copedent())
-  if await toasts.show_with_button("{edited.title} is back to standard.", "Undo") {
-    @tables.change(it => it.on(edited) = before)
+  standard = edited.standard_copedent()
+  before = @tables.change(it => replace(edit it.on(edited), standard))
+
+  // A later edit to this neck takes the Undo away.
+  is_undone = await race(
+    () => toasts.show_with_button("{edited.title} is back to standard.", "Undo"),
+    () => {
+      await until @tables.value.on(edited) != standard
+      false
+    },
+  )
+
+  // A tab that was frozen may not have heard of that edit.
+  if is_undone {
+    @tables.change(it => if it.on(edited) == standard { it.on(edited) = before })
   }
 }

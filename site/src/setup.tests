@@ -78,3 +78,13 @@ test "each neck has its own Undo" {
 
   expect saved(tab) == before
 }
+
+test "Undo works in a browser that can't save" {
+  tab = open_with_both_necks_edited()
+  tab.set_storage_full(true)
+  tab.type("Pedal B on string 1", "+12")
+  tab.click("Back to standard")
+  expect tab.value("Pedal A on string 1") == "0"
+  tab.click("Undo")
+  expect (tab.value("Pedal A on string 1"), tab.value("Pedal B on string 1")) == ("3", "12")
+}
