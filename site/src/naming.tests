@@ -98,6 +98,7 @@ test "notes are spelled as their chord has them" {
   expect spelling([56, 59, 63]) == "G♯ B D♯"
   expect spelling([58, 62, 65, 68]) == "B♭ D F A♭"
   expect spelling([59, 63, 67]) == "B D♯ G"
+  expect spelling([56, 59, 62, 65]) == "G♯ B D F"
 }
 
 test "what isn't a chord is still described" {
