@@ -101,6 +101,53 @@ test "notes are spelled as their chord has them" {
   expect spelling([56, 59, 62, 65]) == "G♯ B D F"
 }
 
+table formula(quality: Quality) -> Str {
+  :major              => "1 3 5"
+  :minor              => "1 b3 5"
+  :seventh            => "1 3 5 b7"
+  :sixth              => "1 3 5 6"
+  :minor_seventh      => "1 b3 5 b7"
+  :major_seventh      => "1 3 5 7"
+  :suspended_fourth   => "1 4 5"
+  :suspended_second   => "1 2 5"
+  :diminished         => "1 b3 b5"
+  :augmented          => "1 3 #5"
+  :ninth              => "1 3 5 b7 9"
+  :added_ninth        => "1 3 5 9"
+  :minor_sixth        => "1 b3 5 6"
+  :half_diminished    => "1 b3 b5 b7"
+  :diminished_seventh => "1 b3 b5 bb7"
+  :major_ninth        => "1 3 5 7 9"
+  :suspended_seventh  => "1 4 5 b7"
+  :fifth              => "1 5"
+}
+
+const major_scale = [0, 2, 4, 5, 7, 9, 11]
+const scale_letters = ["C", "D", "E", "F", "G", "A", "B"]
+
+test "each note of every chord has its degree's letter, unless that needs a double sharp or flat" {
+  chord = Chord { root: each(notes.pitch_classes), quality: each(Quality.all) }
+  root_letter = "CDEFGAB".find(chord.root_name()[0]) else panic("a name begins with a letter")
+  expect chord.spell(chord.root) == chord.root_name()
+  for degree in formula(chord.quality).split(' ') {
+    steps = Int(degree[degree.size - 1] - '1')
+    note = chord.root
+      + major_scale[steps % 7]
+      + degree.bytes.count(sign => sign == '#')
+      - degree.bytes.count(sign => sign == 'b')
+
+    letter = (root_letter + steps) % 7
+    var expected = notes.name(note)
+    for (sign, semitones) in [("♭", -1), ("", 0), ("♯", 1)] {
+      if (major_scale[letter] + semitones - note) % 12 == 0 {
+        expected = "{scale_letters[letter]}{sign}"
+      }
+    }
+
+    expect chord.spell(note) == expected
+  }
+}
+
 test "what isn't a chord is still described" {
   expect of([]).words == "Nothing is ringing"
   expect of([64, 52]) == Naming { symbol: "E", words: "one note" }
