@@ -71,7 +71,9 @@ pub fn Chord.is_made_by(self, heard: [Int]) -> Bool {
 
 // Names a note as it's written in this chord.
 pub fn Chord.spell(self, note: Int) -> Text {
-  notes.name_above(@root_name(), letter_steps[@tone(note)], note)
+  // A diminished seventh is as wide as a sixth, but is written a letter higher.
+  is_seventh = @quality == :diminished_seventh and @tone(note) == 9
+  notes.name_above(@root_name(), if is_seventh { 6 } else { letter_steps[@tone(note)] }, note)
 }
 
 fn all_chords() -> List<Chord> {
