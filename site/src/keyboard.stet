@@ -91,3 +91,5 @@ test "a pedal's key works on any layout" {
   expect pedal_for(KeyEvent { key: "Dead", code: "KeyE" }) == :e
   expect pedal_for(KeyEvent { key: "Alt", code: "AltLeft" }) is none
 }
+
+expect command_for(KeyEvent { key: "/", code: "KeyQ" }) == :grip(:high)
