@@ -92,4 +92,11 @@ test "a pedal's key works on any layout" {
   expect pedal_for(KeyEvent { key: "Alt", code: "AltLeft" }) is none
 }
 
-expect command_for(KeyEvent { key: "/", code: "KeyQ" }) == :grip(:high)
+test "a key that types anything but an English letter does what its place does" (typed: Char) {
+  if typed is 'a'..='z' | 'A'..='Z' { return }
+  for letter in Pedal.all.map(pedal => pedal.letter) + Grip.all.map(grip => grip.key) + ["X"] {
+    american = KeyEvent { key: letter, code: "Key{letter}" }
+    expect command_for(american) is not none
+    expect command_for(KeyEvent { ..american, key: "{typed}" }) == command_for(american)
+  }
+}
