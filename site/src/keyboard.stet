@@ -19,7 +19,8 @@ var held = Map<Pedal, Text>()
 
 // A key that types no English letter, as on a Russian keyboard, goes by its place instead.
 fn letter_of(event: KeyEvent) -> Text {
-  if event.key.size == 1 { event.key.upper_ascii() } else { event.code.strip_prefix("Key") else "" }
+  typed = event.key.upper_ascii()
+  if typed.bytes is ['A'..='Z'] { typed } else { event.code.strip_prefix("Key") else "" }
 }
 
 fn pedal_for(event: KeyEvent) -> Pedal? {
