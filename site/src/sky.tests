@@ -57,3 +57,14 @@ test "the picture waits through a silence, and leaves a gap for it" {
   wait(7s)
   expect line(tab, 4) == "M0 45.8L200 45.8"
 }
+
+test "a low note just before a silence is left inside the picture" {
+  tab = open_tab("/")
+  tab.press("3")
+  wait(1s)
+  tab.press("0")
+  wait(100ms)
+  tab.press("x")
+  wait(1s)
+  expect ends(tab, 10) == ("100.0", "100.0")
+}
