@@ -48,7 +48,10 @@ pub fn Trail.add(edit self, take now: Sample) {
 fn Trail.fit_scale(edit self) {
   pitches = @samples.flat_map(sample => sample.pitches.filter_map(pitch => pitch))
   (some(low), some(high)) = (pitches.min(), pitches.max()) else return
-  if @samples.size == 1 { (@lowest, @highest) = (low, high) }
+
+  // A silence stops the picture, which leaves the scale no time to ease.
+  is_resting = @samples[@samples.size - 1].is_silent()
+  if @samples.size == 1 or is_resting { (@lowest, @highest) = (low, high) }
   (@lowest, @highest) = (approach(@lowest, low), approach(@highest, high))
 }
 
