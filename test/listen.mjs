@@ -10,21 +10,22 @@ function eavesdrop() {
     if (target === this.context.destination) {
       const analyser = new AnalyserNode(this.context, { fftSize: 16384, smoothingTimeConstant: 0 });
       connect.call(this, analyser);
-      window.hears = (hz) => {
+      window.level = (hz) => {
         const decibels = new Float32Array(analyser.frequencyBinCount);
         analyser.getFloatFrequencyData(decibels);
-        return decibels[Math.round((hz * analyser.fftSize) / this.context.sampleRate)] > -60;
+        return decibels[Math.round((hz * analyser.fftSize) / this.context.sampleRate)];
       };
+      window.hears = (hz) => level(hz) > -60;
     }
     return connect.call(this, target);
   };
 }
 
 // This runs in the page too.
-function choose(label, value) {
-  const select = document.querySelector(`[aria-label="${label}"]`);
-  select.value = value;
-  for (const type of ["input", "change"]) select.dispatchEvent(new Event(type, { bubbles: true }));
+function choose(selector, value) {
+  const field = document.querySelector(selector);
+  field.value = value;
+  for (const type of ["input", "change"]) field.dispatchEvent(new Event(type, { bubbles: true }));
 }
 
 await withPage(async () => {
@@ -43,7 +44,21 @@ await withPage(async () => {
   await key("keyDown", "4", "Digit4");
   await send("Input.dispatchKeyEvent", { type: "rawKeyDown", key: "ArrowRight", code: "ArrowRight" });
   await expectSoon("the bar to raise G to G♯", "hears(415.3) && !hears(392)");
-  await send("Runtime.evaluate", { expression: `(${choose})("Pedal A on string 4", "3")` });
+  await send("Runtime.evaluate", { expression: `(${choose})("[aria-label='Pedal A on string 4']", "3")` });
   await key("keyDown", "a", "KeyA");
   await expectSoon("the edited pedal to raise G♯ to B", "hears(493.9) && !hears(415.3)");
+
+  // Vibrato spreads B's fourth harmonic to each side.
+  const toggleVibrato = { expression: `document.querySelectorAll("[role=switch]")[1].click()` };
+  await key("keyDown", "4", "Digit4");
+  await send("Runtime.evaluate", toggleVibrato);
+  await expectSoon("a steady tone", "hears(493.9) && level(1986) < level(1975.5) - 35");
+  await send("Runtime.evaluate", toggleVibrato);
+  await expectSoon("vibrato", "hears(493.9) && level(1986) > level(1975.5) - 15");
+
+  await key("keyDown", "4", "Digit4");
+  await send("Runtime.evaluate", { expression: `(${choose})(".volume input", "0")` });
+  await expectSoon("the volume to silence B", "!hears(493.9)");
+  await send("Runtime.evaluate", { expression: `(${choose})(".volume input", "100")` });
+  await expectSoon("the volume to bring B back", "hears(493.9)");
 });

@@ -46,7 +46,11 @@ pub fn Steel.ringing(self) -> List<StringNumber> {
 }
 
 // Returns how much life a string has left, from 1 when it's picked to 0 when it has died away.
-pub fn Steel.life(self, string: StringNumber) -> F64 { F64(@ms_left[string - 1]) / F64(ring_ms) }
+pub fn Steel.life(self, string: StringNumber) -> F64 {
+  claim 0.0 <= result <= 1.0
+
+  F64(@ms_left[string - 1]) / F64(ring_ms)
+}
 
 pub fn Steel.times_picked(self, string: StringNumber) -> Int { @picks[string - 1] }
 

@@ -20,6 +20,7 @@ pub fn cues(guitar: Steel, copedent: Copedent) -> List<Cue> {
     cue = result[string - 1]
     identical(cue.note, F64(guitar.pitch(copedent, string)) / 100.0)
       and cue.picks == guitar.times_picked(string)
+      and identical(cue.life, guitar.life(string))
       and (cue.life == 0.0) == not guitar.is_ringing(string)
   }
 

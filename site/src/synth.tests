@@ -99,6 +99,14 @@ test "it's silent before a pick, after a mute, and with the volume off" {
   expect listen(edit synth, guitar).all(sample => sample.abs() < 0.001)
 }
 
+test "a string grows quieter as its time runs out, and is heard until then" {
+  var held = Synth(rate), fading = Synth(rate), guitar = Steel(5)
+  guitar.pick(4)
+  full = strength(listen(edit held, guitar), 440.0)
+  guitar.fade(14_000)
+  expect 0.05 * full < strength(listen(edit fading, guitar), 440.0) < 0.2 * full
+}
+
 test "the wildest table at full volume stays within the speaker's range" {
   var copedent = copy e9, synth = Synth(rate), guitar = Steel(24)
   is_raised = each(true, false)
