@@ -87,6 +87,16 @@ test "a quick strum picks each string that it crosses" {
   expect ringing_notes(tab) == "B G D B"
 }
 
+test "a strum either way stops at the pointer, and doesn't strike its first string again" {
+  tab = open_tab("/")
+  (last, expected) = each((3, "B G"), (7, "B A"))
+  tab.hover("Pick string 5")
+  tab.pointer_down()
+  tab.press("x")
+  tab.point_at("Pick string {last}", 20.0, 10.0)
+  expect ringing_notes(tab) == expected
+}
+
 test "a click with Shift mutes a string" {
   tab = open_tab("/")
   press_each(tab, "3 4 5")

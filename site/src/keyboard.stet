@@ -28,6 +28,10 @@ fn pedal_for(event: KeyEvent) -> Pedal? {
 }
 
 fn command_for(event: KeyEvent) -> Command? {
+  // Only a string's own digit, without Shift, or a grip's letter asks for a pick.
+  claim if result is some(:pick(string)) { event.code == "Digit{string % 10}" and not event.shift }
+  claim if result is some(:grip(_)) { letter_of(event) is "Q" | "W" | "Z" | "S" }
+
   // Digits go by their place on the keyboard, since Shift and some layouts change what they type.
   if all_strings.first_where(string => event.code == "Digit{string % 10}") is some(string) {
     return if event.shift { :mute(string) } else { :pick(string) }
