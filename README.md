@@ -5,7 +5,8 @@ and press the pedals, and one chord melts into the next while it rings. The page
 it changes, and draws each string's pitch across the sky.
 
 It's written in Stet, whose pages are experimental, and has only been tried in Chromium. The sound
-needs an https address or localhost.
+needs an https address or localhost. In a browser without `appearance: base-select`, a pedal's key
+that's let go over one of the table's open lists may leave the pedal down until it's pressed again.
 
     stet run --watch                  # serves the page
     stet prove --thorough             # proves the claims
@@ -20,9 +21,10 @@ needs an https address or localhost.
 | Pick a chord | `Q`, `W`, `Z` or `S`, or the grip buttons |
 | Mute | `X` for all, or `Shift` with a string's number or a click on it |
 | Slide | Drag along the fretboard, or `←` and `→`. The bar settles on a fret when it's let go |
-| Use a pedal or a knee lever | Hold its letter, or hold it with the pointer. A quick tap latches it |
+| Use a pedal or a knee lever | Hold its letter, or hold it with the pointer. A quick click or tap latches it |
 | Find the next chord | Choose it under **Melt into**, and click a suggestion to go there |
 | Change what a pedal pulls | Edit the table at the bottom. The E9 and C6 necks each save their own |
+| Undo **Back to standard** | Press **Undo** within 10 seconds, or `F8` and `Enter`. Editing that neck takes it away |
 
 ## The rules
 
@@ -33,12 +35,13 @@ needs an https address or localhost.
   raises every string alike.
 - **The table.** Editing a pull or tuning a string changes nothing else in it.
 - **Ringing.** Only a pick starts a string or strikes it again. A pick or a mute leaves the other
-  strings alone, and setting the bar or the pedals stops none. A string has 15 seconds from its pick.
-  Nothing on the page picks but the keyboard, the strings' ends, the grips and the tune, so a
-  suggestion never does.
+  strings alone, and setting the bar or the pedals stops none. A pick gives a string 15 seconds to
+  count down. Nothing on the page picks but the keyboard, the strings' ends, the row of grips and the
+  tune, so a suggestion never does. The only keys that are read as picks are a string's own digit,
+  without Shift, and a grip's letter.
 - **Slides.** A slide's path never overshoots, and ends exactly on its fret.
-- **Sound.** The synthesizer's cues have each string's pitch and count of picks, and are silent for
-  just the strings that have stopped.
+- **Sound.** The synthesizer's cues have each string's pitch, its count of picks and how far it has
+  faded, and are silent for just the strings that have stopped.
 - **Names.** The notes that are named are those of the ringing strings, at the nearest fret. If they
   make a chord, it gets every name that it has and no other, led by the one that was asked for if
   that's among them.
@@ -61,13 +64,15 @@ panic.
 **Only tested:**
 
 - Which notes make each kind of chord, and the order of its other names, for all 4,096 sets of notes
-  against a chord book written by hand. How names and notes are spelled.
+  against a chord book written by hand. How each chord's notes are spelled, against its formula.
 - That the page gives the rules the ringing strings and the current table, and shows their answers,
   directions and pins rightly. player.tests plays random sessions against a plain model.
 - That the page's timers fade the strings on time, and take the bar along the whole of a slide. That
   a slide is smooth, and never turns back.
-- The keys, including which of them pick. The pointer and touch, with interrupted gestures. A double
-  click on a suggestion, in finder.tests and test/double_click.mjs.
+- Which letter a key stands for, and that it does just what it's read as. That a pedal lifts with its
+  key, in test/pedal_keys.mjs.
+- The pointer and touch, with two fingers and interrupted gestures. A double click on a suggestion,
+  in finder.tests and test/double_click.mjs.
 - The standard tables, changing necks, saving and Undo, the tunes, the lines in the sky, and the fit
   on small screens.
 - The sound that's made from the cues. synth.tests measures pitches in the samples, and
@@ -76,16 +81,33 @@ panic.
 **Checked as it runs:** the limits on a saved table's pulls and tunings. If one is broken, the page
 uses the standard tables.
 
+## Open questions
+
+The counts are of the 144 first suggestions from fret 3 of the standard E9 neck, for each grip and
+each major, minor and seventh chord.
+
+1. **Should two pulls in the same direction add?** Here they do, so A with C raises string 5 by four
+   semitones, since each pedal has to move it by exactly what it lists. A real steel would stop at
+   the longer pull, and so play another note in 15 of them.
+2. **Should a suggestion be playable on a real steel?** Here any pedals can be combined, and 20 need
+   four or more. A limit would mean longer slides.
+3. **Should a nearer way that mutes come before a farther one that doesn't?** Here it isn't offered,
+   and 14 have one. The full grip is sent up eight frets for B♭7, which muting gives at fret 3.
+4. **Should a pedal that's already down be left there?** Here no suggestion has a spare pedal, so the
+   high grip with A, B and D down is told to release D for C, though it's already sounding C.
+5. **Should a damaged save be reported, or its good neck kept?** Here both necks go back to standard
+   without a word. The next edit moves the damaged text to "tables.unread" in the browser's storage.
+6. **Should the keys be able to rest the bar between frets?** Here only the pointer can.
+
 ## Where the brief was silent
 
-- **Open question:** should two pulls in the same direction add? Here they do, so A with C raises
-  string 5 by four semitones, since each pedal has to move it by exactly what it lists. A real steel
-  would stop at the longer pull.
-- A string rings for 15 seconds, or until it's muted. **Ring forever** holds it.
+- A string rings for 15 seconds, to within a tenth, or until it's muted. **Ring forever** holds it.
 - A suggestion keeps every ringing string. Only if none can does the page offer ones that mute
   some: one for each fret that can make the chord, with the fewest strings muted.
-- Ties in bar movement go to the fewest pedal changes. Any pedals can be combined, even those that
-  two feet and two knees couldn't manage.
+- Ties in bar movement go to the fewest pedal changes.
+- The bar, strings, pedals and grips take several fingers at once. Other buttons, including the
+  suggestions, need an ordinary tap with no other finger down.
+- Volume, **Bar vibrato** and **Ring forever** aren't saved.
 - Between frets the pitch is exact, and the chord is named for the nearest fret.
 - A 7, m7, maj7, 9, maj9 or add9 chord may leave out its fifth. Notes with several names, such as C6
   and Am7, go by the one that was asked for, or else by their bass, and the others are listed.
