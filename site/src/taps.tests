@@ -1,7 +1,7 @@
 // The finder's buttons take a tap, whatever the other fingers are doing.
 import test_tabs { BrowserTab, css, open_blank_tab, wait }
 import ./amplifier { Speakers }
-import ./reading { chord, pedals_down, position, ringing_notes }
+import ./reading { chord, pedals_down, position, press_each, ringing_notes }
 import ./silence { NoSpeakers }
 
 with test_tabs, Speakers = NoSpeakers {}
@@ -81,4 +81,115 @@ test "a swipe from a suggestion scrolls a phone's page, and chooses nothing" {
   wait(1s)
   expect tab.bounding_box(css(".finder")).y < before - 100.0
   expect (position(tab), pedals_down(tab)) == ("Fret 3", "")
+}
+
+// There's one of each kind of the finder's buttons here, with what pressing it once leaves.
+const buttons: List<(Text, Text)> = [
+  ("Root D", "D major, 5 listed, Fret 3"),
+  ("minor", "C minor, 5 listed, Fret 3"),
+  (css(".finder > button"), "C major, 12 listed, Fret 3"),
+  (suggestion("Fret 8 · no pedals"), "C major, 5 listed, Fret 8"),
+]
+
+const untouched = "C major, 5 listed, Fret 3"
+
+fn outcome(tab: BrowserTab) -> Text {
+  wait(700ms)
+  "{heading(tab)}, {tab.count(css(".route"))} listed, {position(tab)}"
+}
+
+type OtherFinger = absent | on_bar | on_pedal
+
+fn put_down(other: OtherFinger, tab: BrowserTab) {
+  match other {
+    :absent => {}
+    :on_bar => tab.finger_down("Bar", along(tab, 3), 50.0)
+    :on_pedal => tab.finger_down("Lever G", 40.0, 40.0)
+  }
+}
+
+test "a tap acts once, even if it wobbles, and whether another finger lands before or during it" {
+  set_time_limit(120s)
+  (button, expected) = each(buttons)
+  (other, is_first) =
+    each((OtherFinger.absent, true), (OtherFinger.on_bar, true), (OtherFinger.on_pedal, false))
+  tab = open_with_high_grip()
+  if is_first { put_down(other, tab) }
+  tab.finger_down(button, 20.0, 15.0, finger: 2)
+  if not is_first { put_down(other, tab) }
+  tab.finger_move(button, 24.0, 12.0, finger: 2)
+  tab.finger_up(finger: 2)
+  expect outcome(tab) == expected
+}
+
+test "a swipe chooses nothing, even if it comes back, and nor does an interrupted touch" {
+  set_time_limit(120s)
+  other = each(OtherFinger.all)
+  tab = open_with_high_grip()
+  for (button, _) in buttons {
+    put_down(other, tab)
+    tab.finger_down(button, 5.0, 15.0, finger: 2)
+    tab.finger_move(button, 35.0, 15.0, finger: 2)
+    tab.finger_move(button, 5.0, 15.0, finger: 2)
+    tab.finger_up(finger: 2)
+    tab.finger_down(button, 5.0, 15.0, finger: 2)
+    tab.cancel_touch()
+    expect outcome(tab) == untouched
+  }
+}
+
+// Five frets up, that suggestion is on another row. Twenty up, it has left the short list.
+test "a tap follows the suggestion that was touched, wherever that has gone by the lift" {
+  set_time_limit(120s)
+  (other, frets) = (each(OtherFinger.absent, :on_pedal), each(5, 20))
+  tab = open_with_high_grip()
+  put_down(other, tab)
+  tab.finger_down(suggestion("Fret 4 · A+E+V"), 20.0, 15.0, finger: 2)
+  for _ in 0..frets { tab.press("right") }
+  expect not tab.has_text(css("li:nth-child(2) .route"), "Fret 4")
+  tab.finger_up(finger: 2)
+  wait(1s)
+  expect (position(tab), pedals_down(tab), chord(tab)) == ("Fret 4", "AEV", "C")
+}
+
+// That suggestion mutes some strings, so another takes its place at once.
+test "a double tap follows only the suggestion that it began on, and a later tap counts" {
+  set_time_limit(120s)
+  other = each(OtherFinger.absent, :on_pedal)
+  (pause, expected) = each((150ms, "Fret 2"), (1s, "Fret 14"))
+  tab = open_with_high_grip()
+  press_each(tab, "s 1 2 7 9")
+  put_down(other, tab)
+  y = tab.bounding_box(suggestion("Fret 2 · F+V")).y - tab.bounding_box(css(".finder")).y + 15.0
+  for _ in 0..2 {
+    tab.finger_down(css(".finder"), 100.0, y, finger: 2)
+    tab.finger_up(finger: 2)
+    wait(pause)
+  }
+
+  wait(1s)
+  expect (position(tab), pedals_down(tab)) == (expected, "FV")
+}
+
+test "a finger takes the bar from a suggestion by moving, and not by trembling or leaving" {
+  set_time_limit(120s)
+  (pause, is_interrupted) = each((0ms, false), (100ms, true), (1s, false))
+  (fret, expected) = each((3, "Fret 8"), (5, "Fret 5"))
+  tab = open_with_high_grip()
+  tab.finger_down("Bar", along(tab, 1), 50.0)
+  tab.finger_move("Bar", along(tab, 3), 50.0)
+  tap_with(tab, suggestion("Fret 8 · no pedals"), finger: 2)
+  wait(pause)
+  tab.finger_move("Bar", along(tab, fret) + 2.0, 51.0)
+  if is_interrupted { tab.cancel_touch() } else { tab.finger_up() }
+  wait(1s)
+  expect position(tab) == expected
+}
+
+test "a finger that has the bar moves it by the least amount" {
+  tab = open_with_high_grip()
+  tab.finger_down("Bar", along(tab, 1), 50.0)
+  tab.finger_move("Bar", along(tab, 3), 50.0)
+  tab.finger_move("Bar", along(tab, 3) + 2.0, 50.0)
+  expect position(tab).starts_with("Fret 3 +")
 }
