@@ -39,6 +39,8 @@ that's let go over one of the table's open lists may leave the pedal down until 
   count down. Nothing on the page picks but the keyboard, the strings' ends, the row of grips and the
   tune, so a suggestion never does. The only keys that are read as picks are a string's own digit,
   without Shift, and a grip's letter.
+- **Taps.** A finger's lift is read as choosing only what was recorded when that finger landed, and
+  the record goes with the lift, so it can't choose twice. That a tap does choose is only tested.
 - **Slides.** A slide's path never overshoots, and ends exactly on its fret.
 - **Sound.** The synthesizer's cues have each string's pitch, its count of picks and how far it has
   faded, and are silent for just the strings that have stopped.
@@ -71,8 +73,9 @@ panic.
   a slide is smooth, and never turns back.
 - Which letter a key stands for, and that it does just what it's read as. That a pedal lifts with its
   key, in test/pedal_keys.mjs.
-- The pointer and touch, with two fingers and interrupted gestures. A double click on a suggestion,
-  in finder.tests and test/double_click.mjs.
+- The pointer and touch, with two fingers and interrupted gestures. Telling a tap from a swipe or a
+  double tap, in taps.tests and test/taps.mjs. A double click on a suggestion, in finder.tests and
+  test/double_click.mjs.
 - The standard tables, changing necks, saving and Undo, the tunes, the lines in the sky, and the fit
   on small screens.
 - The sound that's made from the cues. synth.tests measures pitches in the samples, and
@@ -105,8 +108,13 @@ each major, minor and seventh chord.
 - A suggestion keeps every ringing string. Only if none can does the page offer ones that mute
   some: one for each fret that can make the chord, with the fewest strings muted.
 - Ties in bar movement go to the fewest pedal changes.
-- The bar, strings, pedals and grips take several fingers at once. Other buttons, including the
-  suggestions, need an ordinary tap with no other finger down.
+- The bar, strings, pedals, grips and the buttons under **Melt into** take several fingers at once.
+  The others need an ordinary tap with no other finger down.
+- Under **Melt into**, a finger chooses as it lifts, and chooses what it landed on, even if the list
+  has changed since. One that strays over 15 pixels is a swipe, and chooses nothing. Nor does a touch
+  that stops a scroll, or a double tap's second half if something else has come under it.
+- A finger on the bar takes it back from a suggestion by moving over 5 pixels. If it just lifts, the
+  slide finishes.
 - Volume, **Bar vibrato** and **Ring forever** aren't saved.
 - Between frets the pitch is exact, and the chord is named for the nearest fret.
 - A 7, m7, maj7, 9, maj9 or add9 chord may leave out its fifth. Notes with several names, such as C6
@@ -120,7 +128,7 @@ each major, minor and seventh chord.
 It's all in site/src.
 
 - **Rules,** with no vars or views: pedals, copedent (the table), necks, steel, notes, chords, naming,
-  routes, directions, grips, frets, trail and tunes. proofs/routes has the search's lemmas.
+  routes, directions, grips, frets, taps, trail and tunes. proofs/routes has the search's lemmas.
 - **Sound:** voice, reverb and synth make the samples, and amplifier runs them on the audio thread.
 - **State:** player, setup and keyboard.
 - **Views:** app, sky, readout, guitar, fretboard, pedalboard, finder, pull_table and jukebox.

@@ -19,7 +19,11 @@ view Page() {
   <main
     class="porch dark"
     on.pointerdown={if not event.touch { amplifier.wake() }}
-    on.pointerup={amplifier.wake()}
+    on.pointerup={
+      amplifier.wake()
+      finder.pointer_up(event)
+    }
+    on.touchend={finder.touch_end(event)}
     on.keydown={
       amplifier.wake()
       keyboard.key_down(event)

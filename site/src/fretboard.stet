@@ -1,7 +1,11 @@
 import ./finder
 import ./frets
 import ./player
-import ./steel { Fret, all_frets, cents_per_fret, last_fret }
+import ./steel { BarPosition, Fret, all_frets, cents_per_fret, last_fret }
+import ./taps
+
+// A resting finger is never quite still. This is in pixels.
+const widest_tremble = 5.0
 
 // Old Nashville steels mark their frets with the suits from a deck of cards.
 table inlay(fret: Fret) -> Str {
@@ -13,24 +17,36 @@ table inlay(fret: Fret) -> Str {
   else     => ""
 }
 
+fn bar_under(pointer: PointerEvent) -> BarPosition { frets.bar_at(pointer.x / pointer.width) }
+
 pub view Fretboard() {
-  // This is the pointer that has the bar, so that a second finger can't snatch it.
-  var holder: Int? = none
+  // This is the pointer that has the bar, as it last placed it. A second finger can't snatch it.
+  var holder: PointerEvent? = none
 
   fn grab(event: PointerEvent) {
     if event.button != 0 or @holder is not none { return }
-    @holder = event.id
-    drag(event)
+    place(event)
+  }
+
+  fn place(event: PointerEvent) {
+    @holder = event
+    player.move_bar(bar_under(event))
   }
 
   fn drag(event: PointerEvent) {
-    if @holder == event.id { player.move_bar(frets.bar_at(event.x / event.width)) }
+    last = @holder else return
+    if last.id != event.id { return }
+
+    // Once something else has the bar, such as a suggestion, it takes a real move to get it back.
+    is_taken = player.slide_to.running or player.bar != bar_under(last)
+    if not is_taken or taps.distance(last, event) > widest_tremble { place(event) }
   }
 
+  // A slide that's under way ends on a fret by itself.
   fn let_go(event: PointerEvent) {
-    if @holder != event.id { return }
+    if @holder?.id != event.id { return }
     @holder = none
-    player.put_bar_on(player.guitar.nearest_fret())
+    if not player.slide_to.running { player.put_bar_on(player.guitar.nearest_fret()) }
   }
 
   <div

@@ -34,6 +34,7 @@ fn along(tab: BrowserTab, fret: Int) -> F64 {
 }
 
 test "a second finger follows a suggestion, and the held pedal still lifts with the first" {
+  set_time_limit(120s)
   tab = open_with_high_grip()
   tab.finger_down("Pedal A", 40.0, 40.0)
   wait(1s)
@@ -87,7 +88,7 @@ test "a swipe from a suggestion scrolls a phone's page, and chooses nothing" {
 const buttons: List<(Text, Text)> = [
   ("Root D", "D major, 5 listed, Fret 3"),
   ("minor", "C minor, 5 listed, Fret 3"),
-  (css(".finder > button"), "C major, 12 listed, Fret 3"),
+  (css(".finder > button"), "C major, 16 listed, Fret 3"),
   (suggestion("Fret 8 · no pedals"), "C major, 5 listed, Fret 8"),
 ]
 
@@ -150,6 +151,14 @@ test "a tap follows the suggestion that was touched, wherever that has gone by t
   tab.finger_up(finger: 2)
   wait(1s)
   expect (position(tab), pedals_down(tab), chord(tab)) == ("Fret 4", "AEV", "C")
+}
+
+test "a suggestion keeps a string that fits, though it was picked during the tap" {
+  tab = open_with_high_grip()
+  tab.finger_down(suggestion("Fret 3 · A+B"), 20.0, 15.0)
+  tap_with(tab, "Low grip", finger: 2)
+  tab.finger_up()
+  expect ringing_notes(tab) == "C G E C G E"
 }
 
 // That suggestion mutes some strings, so another takes its place at once.

@@ -1,0 +1,63 @@
+#!/usr/bin/env node
+// A tap on the finder never falls through to something else, and a touch that only stops the page
+// from scrolling chooses nothing. A page test can't see stray clicks, or keep a page scrolling.
+import { setTimeout as sleep } from "node:timers/promises";
+import { areDown, expectSoon, key, send, withPage } from "./chromium.mjs";
+
+const run = async (expression) => (await send("Runtime.evaluate", { expression, returnByValue: true })).result.value;
+
+// This runs in the page.
+function reveal(selector) {
+  const button = document.querySelector(selector);
+  button.scrollIntoView({ block: "center", behavior: "instant" });
+  const { x, y, width, height } = button.getBoundingClientRect();
+  return { x: x + width / 2, y: y + height / 2 };
+}
+
+// Each tap says when it happened, so that a slow machine can't part two of them.
+async function tap(place, timestamp, whileDown = "") {
+  await send("Input.dispatchTouchEvent", { type: "touchStart", touchPoints: [place], timestamp });
+  await run(whileDown);
+  await send("Input.dispatchTouchEvent", { type: "touchEnd", touchPoints: [], timestamp: timestamp + 0.05 });
+  await sleep(700);
+}
+
+const now = () => Date.now() / 1000;
+const lists = (count) => `document.querySelectorAll(".route").length === ${count}`;
+
+// The shorter list brings the table of pulls under the finger.
+async function tryADoubleTapThatShortensTheList() {
+  await tap(await run(`(${reveal})(".finder > button")`), now());
+  await expectSoon("the whole list", lists(10));
+  await run(`window.clicks = 0; addEventListener("mousedown", () => clicks++, true)`);
+  const [place, start] = [await run(`(${reveal})(".finder > button")`), now()];
+  await tap(place, start);
+  await expectSoon("the table to be there", `document.elementFromPoint(${place.x}, ${place.y}).closest(".workbench") !== null`);
+  await tap(place, start + 0.2);
+  await expectSoon("the short list, and no click on the table", `${lists(5)} && clicks === 0`);
+}
+
+// A real fling may be over before the finger lands, so this sends the touchstart that one causes.
+async function tryStoppingAScroll() {
+  const place = await run(`(${reveal})(".route")`);
+  const stopScroll = `{
+    const target = document.querySelector(".route");
+    const touches = [new Touch({ identifier: 0, target })];
+    target.dispatchEvent(new TouchEvent("touchstart", { bubbles: true, cancelable: false, touches }));
+    addEventListener("touchend", (event) => event.preventDefault(), { once: true, passive: false });
+  }`;
+  await tap(place, now(), stopScroll);
+  await expectSoon("no suggestion to be followed", areDown(""));
+  await tap(place, now());
+  await expectSoon("the next tap to follow one", areDown("AB"));
+}
+
+await withPage(async () => {
+  await send("Emulation.setDeviceMetricsOverride", { width: 390, height: 600, deviceScaleFactor: 1, mobile: true });
+  await send("Emulation.setTouchEmulationEnabled", { enabled: true });
+  await run(`document.querySelector("[role=switch]").click()`);
+  await key("keyDown", "z", "KeyZ");
+  await expectSoon("five suggestions", lists(5));
+  await tryADoubleTapThatShortensTheList();
+  await tryStoppingAScroll();
+});
