@@ -5,8 +5,7 @@ and press the pedals, and one chord melts into the next while it rings. The page
 it changes, and draws each string's pitch across the sky.
 
 It's written in Stet, whose pages are experimental, and has only been tried in Chromium. The sound
-needs an https address or localhost. In a browser without `appearance: base-select`, a pedal's key
-that's let go over one of the table's open lists may leave the pedal down until it's pressed again.
+needs an https address or localhost.
 
     stet run --watch                  # serves the page
     stet prove --thorough             # proves the claims
@@ -72,7 +71,7 @@ panic.
 - That the page's timers fade the strings on time, and take the bar along the whole of a slide. That
   a slide is smooth, and never turns back.
 - Which letter a key stands for, and that it does just what it's read as. That a pedal lifts with its
-  key, in test/pedal_keys.mjs.
+  key, in test/pedal_keys.mjs, or as the browser's own list opens, in test/browser_lists.mjs.
 - The pointer and touch, with two fingers and interrupted gestures. Telling a tap from a swipe or a
   double tap, in taps.tests and test/taps.mjs. A double click on a suggestion, in finder.tests and
   test/double_click.mjs.
@@ -115,6 +114,10 @@ each major, minor and seventh chord.
   that stops a scroll, or a double tap's second half if something else has come under it.
 - A finger on the bar takes it back from a suggestion by moving over 5 pixels. If it just lifts, the
   slide finishes.
+- A browser without `appearance: base-select` draws the table's lists itself, and the page hears no
+  key while one is open. So opening such a list, by pointer or by key, lifts every pedal that a key is
+  holding. Latched pedals stay down. The keys that count as opening it are Space, Enter, F4, and `↑`
+  or `↓` with Alt or on a Mac. Over a list that's drawn in the page, the keys play as usual.
 - Volume, **Bar vibrato** and **Ring forever** aren't saved.
 - Between frets the pitch is exact, and the chord is named for the nearest fret.
 - A 7, m7, maj7, 9, maj9 or add9 chord may leave out its fifth. Notes with several names, such as C6

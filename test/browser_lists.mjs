@@ -72,7 +72,10 @@ async function tryWith(list, way) {
   await sleep(150);
   const hasOpened = await run(isOpen);
   await expectSoon(`${way} to lift the keys' pedals only if it opens ${list}`, `${areDown("B")} === (${isOpen})`);
-  for (const letter of "AF") await key("keyUp", letter, `Key${letter}`);
+
+  // V is the one pedal whose letter isn't a note, which the browser's list would jump to.
+  await key("keyDown", "V", "KeyV");
+  for (const letter of "AFV") await key("keyUp", letter, `Key${letter}`);
   await press("Escape", 27);
   await expectSoon(`only B to be down after ${way}`, `${areDown("B")} && !(${isOpen})`);
   return hasOpened;

@@ -24,6 +24,7 @@ view Page() {
       finder.pointer_up(event)
     }
     on.touchend={finder.touch_end(event)}
+    on.mousedown={keyboard.mouse_down(event)}
     on.keydown={
       amplifier.wake()
       keyboard.key_down(event)

@@ -1,4 +1,5 @@
 // Plays the guitar from the computer's keys.
+import browser
 import ./copedent { StringNumber, all_strings }
 import ./grips { Grip }
 import ./pedals { Pedal }
@@ -51,6 +52,7 @@ fn command_for(event: KeyEvent) -> Command? {
 pub fn key_down(event: KeyEvent) {
   // A Mac doesn't report a key that's let go while Command is down.
   if event.meta { release_held() }
+  if event.in_text_field and opens_a_list(event) { release_for_list(event.handle) }
   if event.ctrl or event.meta or event.alt { return }
   command = command_for(event) else return
   event.prevent_default()
@@ -80,6 +82,28 @@ pub fn key_up(event: KeyEvent) {
 fn release_held() {
   for pedal in @held.keys() { player.release(pedal) }
   @held.clear()
+}
+
+// A list opens as the mouse goes down. A finger's tap sends that too, and its swipe doesn't.
+pub fn mouse_down(event: PointerEvent) {
+  if event.button == 0 { release_for_list(event.handle) }
+}
+
+// This has to foresee it, since not every browser can be asked whether a list is open.
+fn opens_a_list(event: KeyEvent) -> Bool {
+  match event.key {
+    " " | "Enter" | "F4" => true
+    "ArrowUp" | "ArrowDown" => event.alt or navigator.user_agent.contains("Mac")
+    else => false
+  }
+}
+
+// A list that the browser draws for itself keeps the keys while it's open.
+fn release_for_list(opening: EventHandle) {
+  if @held.is_empty() { return }
+  list = browser.event_of(opening)?.target?.as<HTMLSelectElement>() else return
+  appearance = window.get_computed_style(list).get_property_value("appearance")
+  if appearance != "base-select" { release_held() }
 }
 
 // A key that's let go in another window, or in the browser's menu, is never reported.

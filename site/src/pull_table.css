@@ -24,7 +24,7 @@ select:is(.raised, .lowered) { background: color-mix(in srgb, var(--bend) 20%, t
 select.pulling { background: var(--bend); color: var(--ink) }
 option { background: var(--panel); color: var(--cream) }
 
-/* The browser's own list would keep the keys, and leave a pedal stuck. This one is in the page. */
+/* The browser's own list keeps the keys while it's open. This one is in the page, so they play on. */
 @supports (appearance: base-select) {
   select, select::picker(select) { appearance: base-select }
   select { align-items: center }
