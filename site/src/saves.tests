@@ -67,3 +67,99 @@ test "a save that can't be read at all names both necks, and no save names none"
   tab.reload()
   expect pulls(tab) == ("2", "1") and necks_in_notice(tab) == []
 }
+
+type Damage = pull_too_long | string_missing | not_a_number | not_a_table | not_json | cut_short
+
+fn Damage.done_to(self, table: Str) -> Text {
+  match self {
+    :pull_too_long => table.replace("[[0,", "[[13,")
+    :string_missing => table.replace("[[0,", "[[")
+    :not_a_number => table.replace("[[0,", `[["0",`)
+    :not_a_table => "null"
+    :not_json => table.replace("[[0,", `[[0",`)
+    :cut_short => table.first_bytes(60)
+  }
+}
+
+// Returns the save with one neck's table damaged. That's the text in the braces after its name.
+fn damaged_on(neck: Str, damage: Damage, saved: Str) -> Text {
+  rest = saved.cut_text("\"{neck.lower_ascii()}\":").1 else panic("each neck is saved")
+  table = "{rest.cut('}').0}\}"
+  saved.replace(table, damage.done_to(table))
+}
+
+test "any damage to one neck leaves the other's table, before and after an edit" {
+  set_time_limit(120s)
+  (neck, kept) = each(("C6", ("1", "1")), ("E9", ("2", "2")))
+  tab = open_with_both_edits()
+  good = saved_text(tab)
+  for damage in Damage.all {
+    damaged = damaged_on(neck, damage, good)
+    tab.store(:local, "tables", damaged)
+    tab.reload()
+    expect pulls(tab) == kept and necks_in_notice(tab) == [neck] and saved_text(tab) == damaged
+    tab.type("Tuning of string 2", "C4")
+    expect necks_in_notice(tab) == []
+    tab.reload()
+    expect pulls(tab) == kept and necks_in_notice(tab) == []
+  }
+
+  // No damaged text took the place of an earlier one.
+  put_aside = tab.stored_keys(:local).filter(key => key.starts_with("tables.unread"))
+  expect put_aside.filter_map(key => tab.stored(:local, key))
+    == Damage.all.map(damage => damaged_on(neck, damage, good))
+}
+
+// A tab that's frozen doesn't hear of another's write.
+test "no kind of edit loses the good table, even if the damage came while the page was open" {
+  set_time_limit(120s)
+  (is_heard, change) = (each(true, false), each("pull", "tuning", "reset", "undo"))
+  tab = open_with_both_edits()
+  good = saved_text(tab)
+  if change == "undo" { tab.click("Back to standard") }
+
+  // E9's good table has an edit that this tab has never seen.
+  damaged = damaged_on("C6", :pull_too_long, good).replace("[66,", "[65,")
+  tab.store(:local, "tables", damaged, is_heard)
+  if is_heard {
+    expect necks_in_notice(tab) == ["C6"]
+    if change == "reset" { tab.type("Tuning of string 2", "C4") }
+  }
+
+  match change {
+    "pull" => tab.type("Pedal C on string 1", "+1")
+    "tuning" => tab.type("Tuning of string 2", "C4")
+    "reset" => tab.click("Back to standard")
+    else => tab.click("Undo")
+  }
+
+  tab.reload()
+  expect pulls(tab).0 == "1" and tab.value("Tuning of string 1") == "65"
+  expect tab.stored(:local, "tables.unread") == damaged
+}
+
+test "edits to a damaged save add up while storage is full, and are saved once there's room" {
+  tab = open_with_both_edits()
+  damaged = reload_with_bad_tuning(tab, 67)
+  tab.set_storage_full(true)
+  tab.type("Pedal B on string 2", "+3")
+  tab.type("Pedal C on string 1", "+4")
+  expect pulls(tab) == ("1", "3") and saved_text(tab) == damaged
+  tab.set_storage_full(false)
+  tab.type("Pedal C on string 1", "+5")
+  tab.reload()
+  expect pulls(tab) == ("1", "3") and tab.stored(:local, "tables.unread") == damaged
+}
+
+test "the notice is in the window on any screen, wherever the page is scrolled to" {
+  (width, height) = each((360, 640), (1280, 800))
+  tab = open_with_both_edits()
+  tab.resize(width, height)
+  _ = reload_with_bad_tuning(tab, 67)
+  for place in ["E9 Nashville", "Pedal A on string 10"] {
+    tab.focus(place)
+    notice = tab.bounding_box(css(".toast", showing: "C6"))
+    expect 0.0 <= notice.x and notice.x + notice.width <= F64(width)
+    expect 0.0 <= notice.y and notice.y + notice.height <= F64(height)
+  }
+}
