@@ -33,6 +33,8 @@ needs an https address or localhost.
   the others alone, and releasing it puts them back. Pulls on one string add together, and the bar
   raises every string alike.
 - **The table.** Editing a pull or tuning a string changes nothing else in it.
+- **Saving.** Nothing writes to the browser's storage but an edit, **Back to standard** with its Undo,
+  and a choice of neck. That loading the page does none of those is only tested.
 - **Ringing.** Only a pick starts a string or strikes it again. A pick or a mute leaves the other
   strings alone, and setting the bar or the pedals stops none. A pick gives a string 15 seconds to
   count down. Nothing on the page picks but the keyboard, the strings' ends, the row of grips and the
@@ -58,9 +60,9 @@ needs an https address or localhost.
     way that keeps every string is nearer than the first.
 
 **Where the proofs stop.** They're about the rules' values, and not about what the page draws or the
-speakers play. They take the table of each chord's tones as given. Those about who may pick, and about
-what choosing a suggestion calls, rely on Stet's experimental model of a page. Most don't rule out a
-panic.
+speakers play. They take the table of each chord's tones as given. Those about who may pick or save,
+and about what choosing a suggestion calls, rely on Stet's experimental model of a page. Most don't
+rule out a panic.
 
 **Only tested:**
 
@@ -77,11 +79,12 @@ panic.
   test/double_click.mjs.
 - The standard tables, changing necks, saving and Undo, the tunes, the lines in the sky, and the fit
   on small screens.
+- That damage to one neck's saved table leaves the other's, and the notice, in saves.tests.
 - The sound that's made from the cues. synth.tests measures pitches in the samples, and
   test/listen.mjs listens to the built page. Nobody has yet judged its tone by ear.
 
-**Checked as it runs:** the limits on a saved table's pulls and tunings. If one is broken, the page
-uses the standard tables.
+**Checked as it runs:** the limits on a saved table's pulls and tunings. If one is broken, that neck
+uses its standard table.
 
 ## Open questions
 
@@ -97,9 +100,7 @@ each major, minor and seventh chord.
    and 14 have one. The full grip is sent up eight frets for B♭7, which muting gives at fret 3.
 4. **Should a pedal that's already down be left there?** Here no suggestion has a spare pedal, so the
    high grip with A, B and D down is told to release D for C, though it's already sounding C.
-5. **Should a damaged save be reported, or its good neck kept?** Here both necks go back to standard
-   without a word. The next edit moves the damaged text to "tables.unread" in the browser's storage.
-6. **Should the keys be able to rest the bar between frets?** Here only the pointer can.
+5. **Should the keys be able to rest the bar between frets?** Here only the pointer can.
 
 ## Where the brief was silent
 
@@ -118,6 +119,10 @@ each major, minor and seventh chord.
   key while one is open. So opening such a list, by pointer or by key, lifts every pedal that a key is
   holding. Latched pedals stay down. The keys that count as opening it are Space, Enter, F4, and `↑`
   or `↓` with Alt or on a Mac. Over a list that's drawn in the page, the keys play as usual.
+- In a damaged save, each neck whose table is good keeps it, even if the text around it is cut short
+  or isn't JSON. Any other neck uses its standard table, and a notice names it until it's dismissed or
+  a table is edited. That edit moves the damaged text to "tables.unread" in the browser's storage, or
+  to "tables.unread.2" and so on. Having no save is no damage, nor is a good save of only one neck.
 - Volume, **Bar vibrato** and **Ring forever** aren't saved.
 - Between frets the pitch is exact, and the chord is named for the nearest fret.
 - A 7, m7, maj7, 9, maj9 or add9 chord may leave out its fifth. Notes with several names, such as C6
@@ -131,7 +136,8 @@ each major, minor and seventh chord.
 It's all in site/src.
 
 - **Rules,** with no vars or views: pedals, copedent (the table), necks, steel, notes, chords, naming,
-  routes, directions, grips, frets, taps, trail and tunes. proofs/routes has the search's lemmas.
+  routes, directions, grips, frets, taps, saves, trail and tunes. proofs/routes has the search's
+  lemmas.
 - **Sound:** voice, reverb and synth make the samples, and amplifier runs them on the audio thread.
 - **State:** player, setup and keyboard.
 - **Views:** app, sky, readout, guitar, fretboard, pedalboard, finder, pull_table and jukebox.

@@ -6,6 +6,7 @@ import ./jukebox { TuneButton }
 import ./keyboard
 import ./pedalboard { Grips, Pedalboard }
 import ./pull_table { NeckChoice, PullTable }
+import ./setup
 import ./sky { Sky }
 import ./steel { Steel }
 
@@ -13,6 +14,14 @@ with Speakers = BrowserSpeakers {}
 
 // Nothing picks a string but a key, a string's own button, a grip or the tune.
 claim never uses Steel.pick except [keyboard.key_down, guitar.Pick, Grips, jukebox.play]
+
+// Nothing is saved but an edit or a choice of neck, so loading the page overwrites nothing.
+claim never uses Storage.set except [
+  setup.set_pull,
+  setup.tune,
+  setup.restore_standard,
+  setup.choose_neck,
+]
 
 // A finger counts as a press only when it lifts, so that's when it can start the sound.
 view Page() {

@@ -60,12 +60,45 @@ test "the next edit keeps the good table, puts the damaged text aside, and ends 
 
 test "a save that can't be read at all names both necks, and no save names none" {
   tab = open_with_both_edits()
-  tab.store(:local, "tables", `{"e9":`)
+  tab.store(:local, "tables", each(`{"e9":`, "", "null", "[]", `{"e9":1,"c6":2}`))
   tab.reload()
   expect pulls(tab) == ("2", "1") and necks_in_notice(tab) == ["E9", "C6"]
   for key in tab.stored_keys(:local) { tab.store(:local, key, none) }
   tab.reload()
   expect pulls(tab) == ("2", "1") and necks_in_notice(tab) == []
+}
+
+test "no byte of one neck's table, changed or cut off, costs the other its own" (
+  e9: Copedent,
+  c6: Copedent,
+  at: u16,
+  junk: Text,
+) {
+  (e9_text, c6_text) = (json.encode(e9), json.encode(c6))
+  (i, j) = (Int(at) % e9_text.size, Int(at) % c6_text.size)
+  (before_e9, before_c6) = (`{"e9":`, `,"c6":`)
+  expect table_in("{before_e9}{e9_text[..i]}{junk}{e9_text[i + 1..]}{before_c6}{c6_text}\}", :c6)
+    == c6
+  expect table_in("{before_e9}{e9_text}{before_c6}{c6_text[..j]}{junk}{c6_text[j + 1..]}\}", :e9)
+    == e9
+
+  cut_short = "{before_e9}{e9_text}{before_c6}{c6_text[..j]}"
+  expect table_in(cut_short, :e9) == e9 and table_in(cut_short, :c6) is none
+}
+
+test "damage that looks like the other neck's name doesn't hide that neck" {
+  good = Neck.c6.standard_copedent()
+  expect table_in(`{"e9":{"c6":1},"c6":` + json.encode(good) + "\}", :c6) == good
+}
+
+test "a good save opens with no notice, however it's laid out" {
+  tab = open_with_both_edits()
+  good = saved_text(tab)
+  for text in [good, json.pretty(good), good.replace(`"pulls"`, `"later":{},"pulls"`)] {
+    tab.store(:local, "tables", text)
+    tab.reload()
+    expect pulls(tab) == ("1", "2") and necks_in_notice(tab) == []
+  }
 }
 
 type Damage = pull_too_long | string_missing | not_a_number | not_a_table | not_json | cut_short
