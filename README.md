@@ -86,27 +86,14 @@ rule out a panic.
 **Checked as it runs:** the limits on a saved table's pulls and tunings. If one is broken, that neck
 uses its standard table.
 
-## Open questions
-
-The counts are of the 144 first suggestions from fret 3 of the standard E9 neck, for each grip and
-each major, minor and seventh chord.
-
-1. **Should two pulls in the same direction add?** Here they do, so A with C raises string 5 by four
-   semitones, since each pedal has to move it by exactly what it lists. A real steel would stop at
-   the longer pull, and so play another note in 15 of them.
-2. **Should a suggestion be playable on a real steel?** Here any pedals can be combined, and 20 need
-   four or more. A limit would mean longer slides.
-3. **Should a nearer way that mutes come before a farther one that doesn't?** Here it isn't offered,
-   and 14 have one. The full grip is sent up eight frets for B♭7, which muting gives at fret 3.
-4. **Should a pedal that's already down be left there?** Here no suggestion has a spare pedal, so the
-   high grip with A, B and D down is told to release D for C, though it's already sounding C.
-5. **Should the keys be able to rest the bar between frets?** Here only the pointer can.
-
 ## Where the brief was silent
 
 - A string rings for 15 seconds, to within a tenth, or until it's muted. **Ring forever** holds it.
-- A suggestion keeps every ringing string. Only if none can does the page offer ones that mute
-  some: one for each fret that can make the chord, with the fewest strings muted.
+- Pulls in the same direction add, since each pedal moves a string by exactly what it lists.
+- Suggestions may combine any pedals.
+- A suggestion has only the pedals that it needs, so it may tell you to release a spare one.
+- A way that mutes is offered only when none keeps every string. There's then one for each fret that
+  can make the chord, with the fewest strings muted.
 - Ties in bar movement go to the fewest pedal changes.
 - The bar, strings, pedals, grips and the buttons under **Melt into** take several fingers at once.
   The others need an ordinary tap with no other finger down.
@@ -124,7 +111,8 @@ each major, minor and seventh chord.
   a table is edited. That edit moves the damaged text to "tables.unread" in the browser's storage, or
   to "tables.unread.2" and so on. Having no save is no damage, nor is a good save of only one neck.
 - Volume, **Bar vibrato** and **Ring forever** aren't saved.
-- Between frets the pitch is exact, and the chord is named for the nearest fret.
+- The keys move the bar by whole frets. Between frets, where the pointer can hold it, the pitch is
+  exact, and the chord is named for the nearest fret.
 - A 7, m7, maj7, 9, maj9 or add9 chord may leave out its fifth. Notes with several names, such as C6
   and Am7, go by the one that was asked for, or else by their bass, and the others are listed.
 - There are 24 frets. A pull is at most an octave, and a string is tuned from C2 to C5.
