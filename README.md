@@ -22,8 +22,32 @@ needs an https address or localhost.
 | Slide | Drag along the fretboard, or `←` and `→`. The bar settles on a fret when it's let go |
 | Use a pedal or a knee lever | Hold its letter, or hold it with the pointer. A quick click or tap latches it |
 | Find the next chord | Choose it under **Melt into**, and click a suggestion to go there |
+| Arrange a song | Type its chords under **Song**, and choose a grip |
+| Hear the song | Choose a column of the tab, or press **Play the song** |
 | Change what a pedal pulls | Edit the table at the bottom. The E9 and C6 necks each save their own |
 | Undo **Back to standard** | Press **Undo** within 10 seconds, or `F8` and `Enter`. Editing that neck takes it away |
+
+## Songs
+
+- **Chords.** A song has up to 64, between spaces, line breaks or `|`. Each is a capital root, a sharp
+  or a flat if it has one, and one of the page's symbols, as in `F#m` or `B♭m7b5`. A bass note, as in
+  `G/B`, is ignored. `C@8` pins a chord to a fret from 0 to 24. Any other word, or a 65th chord, gives
+  a message about whichever comes first, and no tab. Typing in the box never plays the guitar.
+- **Each chord** gets a fret, pedals and strings that make it on the current neck's table. It never has
+  A with C, D with G, two of E, F and V, or a pedal that it could do without. It adds or drops as few
+  of the grip's strings as any fret allows, or as its own fret does if it's pinned. One that can't be
+  made is a rest, and the others are planned as if it weren't there.
+- **The plan** has the least bar movement, then the fewest pedal presses and releases from all up, and
+  then the lowest first fret. It depends only on the text, the grip, the neck and the table.
+- **Choosing a column** mutes the other strings, sets the pedals and slides the bar. It picks those of
+  its strings that have under 6 seconds left, and the page names the chord as the song does. A rest
+  mutes everything.
+- **Play the song** puts the bar on the first chord's fret, gives each column two seconds, and lets the
+  last ring on. Stopping it mutes everything and lifts the pedals. It gives way, with the strings
+  still ringing, when you join in or the text, grip or table changes. A change of neck ends it too.
+  The song and the tune each stop the other.
+- **Saving.** The text, mistakes and all, and the grip are saved apart from the tables, as one song for
+  both necks. A first visit has `G Em C D7 G` on the high grip. So does a damaged song, with a notice.
 
 ## The rules
 
