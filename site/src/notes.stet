@@ -13,6 +13,21 @@ pub fn name(note: Int) -> Text { sharp_names[pitch_class(note)] }
 
 pub fn name_with_octave(note: Int) -> Text { "{name(note)}{note.floor_div(12) - 1}" }
 
+// Reads a name such as "C", "E♯" or "B♭".
+pub fn named(text: Str) -> PitchClass? {
+  for index, letter in letters {
+    sign = text.strip_prefix(letter) else continue
+    match sign {
+      "" => return pitch_class(white_keys[index])
+      "♯" => return pitch_class(white_keys[index] + 1)
+      "♭" => return pitch_class(white_keys[index] - 1)
+      else => {}
+    }
+  }
+
+  none
+}
+
 // Names a note by the letter that's `steps` above the root's, so that the third of F minor is A♭
 // and not G♯. One that would need a double sharp or flat gets its everyday name.
 pub fn name_above(root_name: Str, steps: Size, note: Int) -> Text {

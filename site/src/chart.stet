@@ -1,0 +1,48 @@
+// Reads a song's chords from the text that someone typed.
+import unicode
+import ./chords { Chord, Quality }
+import ./notes
+import ./steel { Fret }
+
+pub const most_chords = 64
+
+// A chord as the song has it. The song may spell its root another way than the page would.
+pub data Entry { chord: Chord, root_name: Text, pin: Fret? = none }
+
+pub fn Entry.symbol(self) -> Text { "{@root_name}{@chord.quality.symbol}" }
+
+pub type Mistake = not_a_chord(Text) | too_many
+
+pub fn read(text: Str) -> List<Entry> fails Mistake {
+  claim if succeeds { result.size <= 64 }
+
+  var entries = List<Entry>()
+  for word in unicode.words(text.replace("|", " ")) {
+    entry = entry_for(word) else fail Mistake.not_a_chord(word)
+    if entries.size == most_chords { fail Mistake.too_many }
+    entries.push(entry)
+  }
+
+  entries
+}
+
+// A word such as "F#m7/A@5" has a root, a kind of chord, a bass note and a pin, in that order.
+fn entry_for(word: Str) -> Entry? {
+  signed = word.replace("#", "♯").replace("b", "♭")
+  (unpinned, pin_digits) = signed.cut('@')
+  (name, bass) = unpinned.cut('/')
+  if bass is some(bass_name) and notes.named(bass_name) is none { return none }
+  pin: Fret? = if pin_digits is some(digits) {
+    try Fret.of(try digits.parse_digits(10))
+  } else {
+    none
+  }
+
+  for quality in Quality.all {
+    root_name = name.strip_suffix(quality.symbol) else continue
+    root = notes.named(root_name) else continue
+    return Entry { chord: Chord { root, quality }, root_name, pin }
+  }
+
+  none
+}
