@@ -13,6 +13,8 @@ pub table Pedal | letter: Str | is_lever: Bool {
 pub const pedal_count = 8
 pub const combination_count = 1 << pedal_count
 
+const rivals: List<List<Pedal>> = [[:a, :c], [:d, :g], [:e, :f, :v]]
+
 pub fn Pedal.title(self) -> Text {
   if @is_lever { "Lever {@letter}" } else { "Pedal {@letter}" }
 }
@@ -69,6 +71,27 @@ pub fn Pedals.changes_to(self, other: Pedals) -> Int {
   Pedal.all.count(pedal => @has(pedal) != other.has(pedal))
 }
 
+// One foot can't reach both A and C, and a knee pushes only one of its levers at a time.
+pub fn Pedals.can_be_held(self) -> Bool {
+  claim result
+    == not ((@has(:a) and @has(:c))
+      or (@has(:d) and @has(:g))
+      or (@has(:e) and @has(:f))
+      or (@has(:e) and @has(:v))
+      or (@has(:f) and @has(:v)))
+
+  rivals.all(group => group.count(pedal => @has(pedal)) <= 1)
+}
+
+pub fn all_that_can_be_held() -> List<Pedals> {
+  claim every down: Pedals { result.has(down) == down.can_be_held() }
+
+  List
+    .filled_by(combination_count, bits => Pedals { bits: u8(bits) })
+    .filter(down => down.can_be_held())
+}
+
+expect all_that_can_be_held().size == 3 * 2 * 3 * 4
 expect Pedal.all.size == pedal_count
 expect Pedals([:v, :a, :a]).list() == [:a, :v]
 expect Pedals([:a, :b]).minus(:a).minus(:c).list() == [:b]

@@ -1,0 +1,49 @@
+// A choice of strings. Each string has a bit, so counting to 1023 tries every choice.
+import ./copedent { StringNumber, all_strings, string_count }
+
+const set_count = 1 << string_count
+
+pub data StringSet { bits: u16 = 0 } where bits < set_count
+
+fn bit(string: StringNumber) -> u16 { u16(1) << (string - 1) }
+
+pub fn StringSet.has(self, string: StringNumber) -> Bool { (@bits & bit(string)) != 0 }
+
+pub fn StringSet.new(strings: [StringNumber]) -> StringSet {
+  claim every string: StringNumber { result.has(string) == strings.has(string) }
+
+  var set = StringSet {}
+  for string in strings { set = StringSet { bits: set.bits | bit(string) } }
+  set
+}
+
+pub fn StringSet.list(self) -> List<StringNumber> {
+  claim every string: StringNumber { result.has(string) == @has(string) }
+
+  all_strings.filter(string => @has(string))
+}
+
+pub fn StringSet.is_within(self, other: StringSet) -> Bool {
+  claim result == all_strings.all(string => other.has(string) or not @has(string))
+
+  (@bits & other.bits) == @bits
+}
+
+// Returns how many strings have to be added or dropped to get from these to the others.
+pub fn StringSet.changes_to(self, other: StringSet) -> Int {
+  claim 0 <= result <= string_count
+
+  all_strings.count(string => @has(string) != other.has(string))
+}
+
+pub fn StringSet.all_at(self, changes: Int) -> List<StringSet> {
+  claim every other: StringSet { result.has(other) == (@changes_to(other) == changes) }
+
+  List
+    .filled_by(set_count, bits => StringSet { bits: u16(bits) })
+    .filter(other => @changes_to(other) == changes)
+}
+
+expect StringSet([10, 1, 1]).list() == [1, 10]
+expect StringSet([3, 4, 5]).changes_to(StringSet([4, 5, 6, 9])) == 3
+expect StringSet([3, 4, 5]).all_at(2).size == 45
