@@ -25,16 +25,16 @@ async function tap(place, timestamp, whileDown = "") {
 const now = () => Date.now() / 1000;
 const lists = (count) => `document.querySelectorAll(".route").length === ${count}`;
 
-// The shorter list brings the table of pulls under the finger.
+// The shorter list brings the song under the finger.
 async function tryADoubleTapThatShortensTheList() {
   await tap(await run(`(${reveal})(".finder > button")`), now());
   await expectSoon("the whole list", lists(10));
   await run(`window.clicks = 0; addEventListener("mousedown", () => clicks++, true)`);
   const [place, start] = [await run(`(${reveal})(".finder > button")`), now()];
   await tap(place, start);
-  await expectSoon("the table to be there", `document.elementFromPoint(${place.x}, ${place.y}).closest(".workbench") !== null`);
+  await expectSoon("the song to be there", `document.elementFromPoint(${place.x}, ${place.y}).closest(".song") !== null`);
   await tap(place, start + 0.2);
-  await expectSoon("the short list, and no click on the table", `${lists(5)} && clicks === 0`);
+  await expectSoon("the short list, and no click on the song", `${lists(5)} && clicks === 0`);
 }
 
 // A real fling may be over before the finger lands, so this sends the touchstart that one causes.

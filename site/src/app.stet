@@ -8,6 +8,8 @@ import ./pedalboard { Grips, Pedalboard }
 import ./pull_table { NeckChoice, PullTable }
 import ./setup
 import ./sky { Sky }
+import ./song { SongPanel }
+import ./songbook
 import ./steel { Steel }
 
 with Speakers = BrowserSpeakers {}
@@ -15,12 +17,14 @@ with Speakers = BrowserSpeakers {}
 // Nothing picks a string but a key, a string's own button, a grip or the tune.
 claim never uses Steel.pick except [keyboard.key_down, guitar.Pick, Grips, jukebox.play]
 
-// Nothing is saved but an edit or a choice of neck, so loading the page overwrites nothing.
+// Nothing is saved but an edit or a choice of neck or grip, so loading the page overwrites nothing.
 claim never uses Storage.set except [
   setup.set_pull,
   setup.tune,
   setup.restore_standard,
   setup.choose_neck,
+  songbook.set_text,
+  songbook.choose_grip,
 ]
 
 // A finger counts as a press only when it lifts, so that's when it can start the sound.
@@ -57,6 +61,7 @@ view Page() {
       <KeyLegend/>
     </div>
     <Finder/>
+    <SongPanel/>
     <PullTable/>
     <toasts.ToastList/>
   </main>

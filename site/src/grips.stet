@@ -1,3 +1,4 @@
+import json { Json }
 import ./copedent { StringNumber }
 import ./necks { Neck }
 
@@ -8,6 +9,8 @@ pub table Grip | title: Str | key: Str {
   low          | "Low"      | "Z"
   full         | "Full"     | "S"
 }
+
+pub Grip is Json
 
 // With no pedals down, each of these is a major chord, apart from the C6 neck's full sixth.
 pub table strings_of(neck: Neck, grip: Grip) -> List<StringNumber> {

@@ -20,3 +20,14 @@ pub fn point_at_fret(tab: BrowserTab, fret: Int, beyond: F64 = 0.0) {
 pub fn pedals_down(tab: BrowserTab) -> Text {
   tab.texts(css(".pedal[aria-pressed=true] .plate")).join("")
 }
+
+pub fn song_names(tab: BrowserTab) -> Text { tab.texts(css(".column .name")).join(" ") }
+
+// Returns what's written along one string's line of the tab.
+pub fn tab_line(tab: BrowserTab, string: Int) -> Text {
+  tab.texts(css(".column .string-{string} span")).join(" ")
+}
+
+pub fn song_grip(tab: BrowserTab) -> Text {
+  tab.texts(css(".grip-choice [aria-pressed=true]")).join("")
+}

@@ -1,0 +1,82 @@
+// The panel where a song's chords are typed, and shown as tab.
+import ./chart { Mistake }
+import ./copedent { all_strings }
+import ./grips { Grip }
+import ./setup
+import ./songbook
+import ./steel
+import ./tablature { Column }
+
+fn message_for(mistake: Mistake) -> Text {
+  match mistake {
+    :not_a_chord(word) => "“{word}” isn't a chord that the page can read."
+    :too_many => "A song can have up to {chart.most_chords} chords, and this has more."
+  }
+}
+
+pub view SongPanel() {
+  <section class="panel song" aria-label="Song">
+    <header class="row">
+      <h2>"Song"</h2>
+      <GripChoice/>
+    </header>
+    <ChordBox/>
+    if songbook.mistake is some(mistake) {
+      <p id="song-mistake" class="alert danger mistake" role="alert">{message_for(mistake)}</p>
+    } else if songbook.tab.columns.is_empty() {
+      <p class="muted">"Type some chords, and their tab will show here."</p>
+    } else {
+      <p class="movement">
+        "Total bar movement: " <b>{songbook.tab.frets_moved.with_noun("fret", "frets")}</b>
+      </p>
+      <ol class="tablature" aria-label="Tab">
+        for i, column in songbook.tab.columns key i { <li><TabColumn column={column}/></li> }
+      </ol>
+    }
+  </section>
+}
+
+view GripChoice() {
+  <div class="row end grip-choice" role="group" aria-label="The song's grip">
+    <span class="muted" aria-hidden="true">"Grip"</span>
+    <div class="segmented">
+      for grip in Grip.all {
+        <button aria-pressed={grip == songbook.grip} on.click={songbook.choose_grip(grip)}>
+          {grip.title}
+        </button>
+      }
+    </div>
+  </div>
+}
+
+// Keys stop here, so they don't play the guitar. Command goes on, to lift the pedals that keys
+// hold.
+view ChordBox() {
+  <textarea
+    aria-label="Chords"
+    aria-describedby="song-hint"
+    aria-invalid={songbook.mistake is not none}
+    spellcheck="false"
+    autocapitalize="off"
+    autocorrect="off"
+    value={songbook.text}
+    on.input={songbook.set_text(value)}
+    on.keydown={if not event.meta { event.stop_propagation() }}
+  ></textarea>
+  <small id="song-hint" class="muted">
+    "Up to {chart.most_chords} chords, such as G, F#m, Bb7 or Bm7b5. C@8 pins a chord to a fret, from 0 to {steel.last_fret}."
+  </small>
+}
+
+view TabColumn(column: Column) {
+  <div class="column">
+    <b class="name">{column.entry.symbol()}</b>
+    for string in all_strings {
+      mark = column.mark(string, setup.copedent)
+      <span class="line string-{string}">
+        if not mark.is_empty() { <span>{mark}</span> }
+      </span>
+    }
+    if column.route is none { <span class="unmade">"Can't be made"</span> }
+  </div>
+}
