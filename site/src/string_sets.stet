@@ -9,12 +9,21 @@ fn bit(string: StringNumber) -> u16 { u16(1) << (string - 1) }
 
 pub fn StringSet.has(self, string: StringNumber) -> Bool { (@bits & bit(string)) != 0 }
 
+pub fn of(is_chosen: pure fn(StringNumber) -> Bool) -> StringSet {
+  claim every string: StringNumber { result.has(string) == is_chosen(string) }
+
+  var set = StringSet {}
+  for string in all_strings {
+    if is_chosen(string) { set = StringSet { bits: set.bits | bit(string) } }
+  }
+
+  set
+}
+
 pub fn StringSet.new(strings: [StringNumber]) -> StringSet {
   claim every string: StringNumber { result.has(string) == strings.has(string) }
 
-  var set = StringSet {}
-  for string in strings { set = StringSet { bits: set.bits | bit(string) } }
-  set
+  of(string => strings.has(string))
 }
 
 pub fn StringSet.list(self) -> List<StringNumber> {
@@ -29,11 +38,17 @@ pub fn StringSet.is_within(self, other: StringSet) -> Bool {
   (@bits & other.bits) == @bits
 }
 
+pub fn StringSet.overlaps(self, other: StringSet) -> Bool {
+  claim result == all_strings.any(string => @has(string) and other.has(string))
+
+  (@bits & other.bits) != 0
+}
+
 // Returns how many strings have to be added or dropped to get from these to the others.
 pub fn StringSet.changes_to(self, other: StringSet) -> Int {
-  claim 0 <= result <= string_count
+  claim result == all_strings.count(string => @has(string) != other.has(string))
 
-  all_strings.count(string => @has(string) != other.has(string))
+  (@bits ^ other.bits).count_ones()
 }
 
 pub fn StringSet.all_at(self, changes: Int) -> List<StringSet> {

@@ -1,0 +1,52 @@
+#!/usr/bin/env node
+// The longest song is planned within a second on any grip, even with a table that's hard to search.
+// A page test's clock doesn't move while the page works, so this times the built page.
+import { expectSoon, send, withPage } from "./chromium.mjs";
+
+const run = async (expression) =>
+  (await send("Runtime.evaluate", { expression, returnByValue: true, awaitPromise: true })).result.value;
+
+const roots = ["C", "Db", "D", "Eb", "E", "F", "F#", "G", "Ab", "A", "Bb", "B"];
+const songOf = (kinds) => Array.from({ length: 64 }, (_, i) => roots[(i * 7) % 12] + kinds[i % kinds.length]).join(" ");
+const songs = [songOf(["", "m7", "9", "7", "maj9"]), songOf(["aug"]), songOf(["dim7"]), songOf(["5"])];
+
+const tableOf = (open_notes, pull) => ({
+  open_notes,
+  pulls: Array.from({ length: 8 }, (_, pedal) => open_notes.map((_, string) => pull(pedal, string))),
+});
+const e9 = [66, 63, 68, 64, 59, 56, 54, 52, 50, 47];
+const tables = {
+  standard: undefined,
+  // Every string fits the chord, so there are hundreds of choices of strings.
+  "pedals that move by octaves": tableOf([60, 64, 68, 68, 68, 68, 64, 68, 60, 68], () => 12),
+  // Nearly every combination of pedals gives a chord at some fret.
+  "pedals that move every string": tableOf([60, 64, 68, 56, 52, 48, 44, 40, 36, 72], (pedal) => [1, 2, 5, 4, 8, 3, 7, 9][pedal]),
+  "pedals that pull anything": tableOf(e9, (pedal, string) => ((pedal * 7 + string * 5 + pedal * string * string) % 25) - 12),
+  "one note": tableOf(e9.map(() => 60), () => 0),
+};
+
+// This runs in the page. It returns the milliseconds from an edit until its tab has been drawn.
+async function timeEdit(text) {
+  const [box, start] = [document.querySelector("textarea"), performance.now()];
+  box.value = text;
+  box.dispatchEvent(new InputEvent("input", { bubbles: true }));
+  await new Promise((resolve) => requestAnimationFrame(() => setTimeout(resolve)));
+  return performance.now() - start;
+}
+
+await withPage(async () => {
+  for (const [name, table] of Object.entries(tables)) {
+    await run(`localStorage.clear(); localStorage.tables = ${JSON.stringify(JSON.stringify({ e9: table }))}; window.isOld = true`);
+    await send("Page.reload");
+    await expectSoon("the first song, and no notice", `!window.isOld && document.querySelectorAll(".column").length === 5 && !document.querySelector(".toast")`);
+    for (const grip of [0, 3]) {
+      await run(`(${timeEdit})(""); document.querySelectorAll(".grip-choice button")[${grip}].click()`);
+      for (const song of songs) {
+        const ms = await run(`(${timeEdit})("${song}")`);
+        await expectSoon("64 columns", `document.querySelectorAll(".column").length === 64`);
+        console.log(`${Math.round(ms)} ms for ${song.slice(0, 16)}… on grip ${grip} with ${name}`);
+        if (!(ms < 1000)) process.exitCode = 1;
+      }
+    }
+  }
+});
