@@ -23,14 +23,14 @@ pub view SongPanel() {
     <ChordBox/>
     if songbook.mistake is some(mistake) {
       <p id="song-mistake" class="alert danger mistake" role="alert">{message_for(mistake)}</p>
-    } else if songbook.tab.columns.is_empty() {
+    } else if songbook.arranged.columns.is_empty() {
       <p class="muted">"Type some chords, and their tab will show here."</p>
     } else {
       <p class="movement">
-        "Total bar movement: " <b>{songbook.tab.frets_moved.with_noun("fret", "frets")}</b>
+        "Total bar movement: " <b>{songbook.arranged.frets_moved.with_noun("fret", "frets")}</b>
       </p>
       <ol class="tablature" aria-label="Tab">
-        for i, column in songbook.tab.columns key i { <li><TabColumn column={column}/></li> }
+        for i, column in songbook.arranged.columns key i { <li><TabColumn column={column}/></li> }
       </ol>
     }
   </section>

@@ -1,11 +1,13 @@
 // The song, which is saved in this browser apart from the tables, and its plan.
 import json { Json }
 import storage
+import widgets/toasts
 import ./chart { Entry, Mistake }
 import ./grips { Grip }
 import ./setup
 import ./tablature
 
+// Neither field has a default, so a save that has lost one counts as damaged.
 data Song { text: Text, grip: Grip }
 
 Song is Json
@@ -18,10 +20,18 @@ pub live grip = @slot.value.grip
 live reading = read(@text)
 live entries = @reading.0
 pub live mistake = @reading.1
-pub live tab = tablature.arrange(@entries, setup.copedent, grips.strings_of(setup.neck, @grip))
+pub live arranged = tablature.arrange(@entries, setup.copedent, grips.strings_of(setup.neck, @grip))
 
 fn read(typed: Str) -> (List<Entry>, Mistake?) {
   (chart.read(typed), none) catch found { ([], found) }
+}
+
+// After an edit that there was no room to save, the song on the page is the person's own again.
+task report_damage {
+  run while @slot.is_unreadable and not @slot.has_failed
+
+  notice = "Your saved song couldn't be read, so the page has gone back to its first one."
+  _ = await toasts.show_with_button(notice, "OK", kind: :warning, duration: 0s)
 }
 
 pub fn set_text(typed: Text) { @slot.change(it => it.text = copy typed) }
