@@ -1,5 +1,6 @@
 import widgets/toasts
 import ./amplifier { Amplifier, BrowserSpeakers, Speakers }
+import ./choices
 import ./finder { Finder }
 import ./guitar { Guitar }
 import ./jukebox { TuneButton }
@@ -34,9 +35,9 @@ view Page() {
     on.pointerdown={if not event.touch { amplifier.wake() }}
     on.pointerup={
       amplifier.wake()
-      finder.pointer_up(event)
+      choices.pointer_up(event)
     }
-    on.touchend={finder.touch_end(event)}
+    on.touchend={choices.touch_end(event)}
     on.mousedown={keyboard.mouse_down(event)}
     on.keydown={
       amplifier.wake()

@@ -2,9 +2,9 @@
 h2 em { color: var(--lamp) }
 
 .choices { display: grid; grid-template-columns: repeat(6, minmax(0, 1fr)); gap: 3px }
-.choices button { min-height: 32px; padding: 0; border-radius: 5px }
-.kinds button { font-size: 0.76rem }
-.choices [aria-pressed="true"] { background: var(--lamp); color: var(--ink); font-weight: 700 }
+.choices :global(button) { min-height: 32px; padding: 0; border-radius: 5px }
+.kinds :global(button) { font-size: 0.76rem }
+.choices :global([aria-pressed="true"]) { background: var(--lamp); color: var(--ink); font-weight: 700 }
 
 .summary { margin: 0; color: var(--muted-foreground); font-size: 0.85rem; line-height: 1.35 }
 

@@ -1,23 +1,16 @@
 // Asks which chord comes next, and lists the ways to get there.
-import browser
+import ./choices { ChoiceButton, ChoicePanel }
 import ./chords { Chord, Quality }
 import ./directions
-import ./notes { PitchClass, pitch_classes }
+import ./notes { pitch_classes }
 import ./player
 import ./routes { Route, Search }
 import ./setup
-import ./taps { Taps }
 
 const short_list_size = 5
 
-type Choice = root(PitchClass) | quality(Quality) | route(Route) | list_length
-
 pub var wanted = Chord { root: 0, quality: :major }
 var shows_all = false
-var fingers = Taps<Choice>()
-
-// A lone finger's tap is followed by a click, on whatever is under it by then.
-var is_click_spent = false
 
 // The search doesn't depend on the bar or the pedals, so playing only has to rank its results
 // again.
@@ -51,43 +44,14 @@ fn up_to_date(route: Route) -> Route {
   @found.first_where(other => other.fret == route.fret and other.down == route.down) else route
 }
 
-fn act_on(choice: Choice) {
-  match choice {
-    :root(root) => @wanted.root = root
-    :quality(quality) => @wanted.quality = quality
-    :route(route) => player.follow(up_to_date(route))
-    :list_length => @shows_all = not @shows_all
-  }
-}
+pub fn ask_for(chord: Chord) { @wanted = chord }
 
-// The whole page calls these two, since a button may have moved or gone before its finger lifts.
-pub fn pointer_up(event: PointerEvent) {
-  lift = @fingers.lift(event)
-  @is_click_spent = lift != :no_tap
-  if lift is :tap(choice) { act_on(choice) }
-}
+pub fn follow(route: Route) { player.follow(up_to_date(route)) }
 
-pub fn touch_end(event: BasicEvent) {
-  if @is_click_spent and browser.event_of(event.handle)?.cancelable == true {
-    event.prevent_default()
-  }
-}
-
-// A lone touch that can't be canceled came while the page was scrolling, and is there to stop it.
-fn touch_start(event: BasicEvent) {
-  touch = browser.event_of(event.handle)?.as<TouchEvent>() else return
-  if touch.touches.size == 1 and not touch.cancelable { @fingers.cancel_all() }
-}
+pub fn toggle_list_length() { @shows_all = not @shows_all }
 
 pub view Finder() {
-  <section
-    class="panel finder"
-    aria-label="Find the next chord"
-    tabindex="-1"
-    on.touchstart={touch_start(event)}
-    on.pointermove={@fingers.move(event)}
-    on.pointercancel={@fingers.cancel(event)}
-  >
+  <ChoicePanel class="panel finder" aria-label="Find the next chord" tabindex="-1">
     <h2>"Melt into " <em>{@wanted.words()}</em></h2>
     <ChordChooser/>
     <p class="summary" class.alone={@found.is_empty()}>{@summary}</p>
@@ -101,7 +65,7 @@ pub view Finder() {
         if @shows_all { "Show the nearest {short_list_size}" } else { "Show all {@found.size}" }
       </ChoiceButton>
     }
-  </section>
+  </ChoicePanel>
 }
 
 view ChordChooser() {
@@ -143,20 +107,4 @@ view Suggestion(rank: Int, route: Route) {
     </span>
     <small class="steps">{directions.steps(route, player.guitar)}</small>
   </ChoiceButton>
-}
-
-// A finger chooses as it lifts, and not as it lands, so that a swipe can still scroll the page.
-view ChoiceButton(choice: Choice, children: view(), ...button) {
-  fn click(event: PointerEvent) {
-    if event.click_count > 0 and @is_click_spent { return }
-
-    // The list changes order as the bar moves, so a double click's second half may be on another
-    // row. Stet drops that too, but only for half a second, and a double click can be slower.
-    if event.click_count > 1 and choice is :route(_) { return }
-    act_on(choice)
-  }
-
-  <button ... on.pointerdown={@fingers.start(event, choice)} on.click={click(event)}>
-    children()
-  </button>
 }
