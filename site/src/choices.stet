@@ -4,10 +4,11 @@ import browser
 import ./chords { Chord, Quality }
 import ./finder
 import ./notes { PitchClass }
+import ./recital
 import ./routes { Route }
 import ./taps { Taps }
 
-pub type Choice = root(PitchClass) | quality(Quality) | route(Route) | list_length
+pub type Choice = root(PitchClass) | quality(Quality) | route(Route) | list_length | column(Int)
 
 var fingers = Taps<Choice>()
 
@@ -15,11 +16,15 @@ var fingers = Taps<Choice>()
 var is_click_spent = false
 
 fn act_on(choice: Choice) {
+  // Only a column of the song picks, so a suggestion never does.
+  claim before recital.hear(index) { choice == :column(index) }
+
   match choice {
     :root(root) => finder.ask_for(Chord { ..finder.wanted, root })
     :quality(quality) => finder.ask_for(Chord { ..finder.wanted, quality })
     :route(route) => finder.follow(route)
     :list_length => finder.toggle_list_length()
+    :column(index) => recital.hear(index)
   }
 }
 

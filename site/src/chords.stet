@@ -70,10 +70,12 @@ pub fn Chord.is_made_by(self, heard: [Int]) -> Bool {
 }
 
 // Names a note as it's written in this chord.
-pub fn Chord.spell(self, note: Int) -> Text {
+pub fn Chord.spell(self, note: Int) -> Text { @spell_from(@root_name(), note) }
+
+pub fn Chord.spell_from(self, root_name: Str, note: Int) -> Text {
   // A diminished seventh is as wide as a sixth, but is written a letter higher.
   is_seventh = @quality == :diminished_seventh and @tone(note) == 9
-  notes.name_above(@root_name(), if is_seventh { 6 } else { letter_steps[@tone(note)] }, note)
+  notes.name_above(root_name, if is_seventh { 6 } else { letter_steps[@tone(note)] }, note)
 }
 
 fn all_chords() -> List<Chord> {

@@ -4,6 +4,7 @@ import ./chords { Chord, Quality }
 import ./directions
 import ./notes { pitch_classes }
 import ./player
+import ./readout
 import ./routes { Route, Search }
 import ./setup
 
@@ -44,9 +45,15 @@ fn up_to_date(route: Route) -> Route {
   @found.first_where(other => other.fret == route.fret and other.down == route.down) else route
 }
 
-pub fn ask_for(chord: Chord) { @wanted = chord }
+pub fn ask_for(chord: Chord) {
+  @wanted = chord
+  readout.forget_song()
+}
 
-pub fn follow(route: Route) { player.follow(up_to_date(route)) }
+pub fn follow(route: Route) {
+  player.follow(up_to_date(route))
+  readout.forget_song()
+}
 
 pub fn toggle_list_length() { @shows_all = not @shows_all }
 

@@ -2,6 +2,7 @@
 import icons { Icon }
 import ./pedals { Pedals }
 import ./player
+import ./readout
 import ./setup
 import ./tunes { Move }
 
@@ -12,6 +13,7 @@ action play() {
   skip if running
 
   tune = tunes.for_neck(setup.neck)
+  readout.forget_song()
   player.put_bar_on(tune[0].fret)
   for move in tune {
     make(move)

@@ -1,4 +1,5 @@
 // Puts whatever is ringing into words, whether or not it's a chord.
+import ./chart { Entry }
 import ./chords { Chord }
 import ./notes { pitch_class }
 
@@ -7,7 +8,13 @@ const interval_names = [
   "a tritone", "a fifth", "a minor sixth", "a major sixth", "a minor seventh", "a major seventh",
 ]
 
-pub data Naming { symbol: Text, words: Text, chord: Chord? = none, other_names: List<Chord> = [] }
+pub data Naming {
+  symbol: Text,
+  words: Text,
+  chord: Chord? = none,
+  other_names: List<Chord> = [],
+  root_name: Text = "",
+}
 
 // Where the notes have several names and `preferred` is one of them, it's the one that's used.
 pub fn of(heard: [Int], preferred: Chord? = none) -> Naming {
@@ -28,10 +35,38 @@ pub fn of(heard: [Int], preferred: Chord? = none) -> Naming {
 
   names = chords.made_by(heard).sorted_by(chord => chord != preferred)
   chord = names.first() else return without_chord(heard)
-  Naming { symbol: chord.symbol(), words: chord.words(), chord, other_names: names[1..] }
+  Naming {
+    symbol: chord.symbol(),
+    words: chord.words(),
+    chord,
+    other_names: names[1..],
+    root_name: chord.root_name(),
+  }
 }
 
-pub fn Naming.spell(self, note: Int) -> Text { @chord?.spell(note) else notes.name(note) }
+// Names the notes as a song writes its chord, or returns none if they aren't that chord.
+pub fn as_written(heard: [Int], entry: Entry) -> Naming? {
+  claim (result is none) == not entry.chord.is_made_by(heard)
+  claim if result is some(named) {
+    named.chord == entry.chord and named.symbol == entry.symbol()
+  }
+
+  claim if result is some(named) {
+    named.other_names == of(heard, preferred: entry.chord).other_names
+  }
+
+  if not entry.chord.is_made_by(heard) { return none }
+  Naming {
+    ..of(heard, preferred: entry.chord),
+    symbol: entry.symbol(),
+    words: "{entry.root_name} {entry.chord.quality.words}",
+    root_name: entry.root_name,
+  }
+}
+
+pub fn Naming.spell(self, note: Int) -> Text {
+  @chord?.spell_from(@root_name, note) else notes.name(note)
+}
 
 fn without_chord(heard: [Int]) -> Naming {
   var distinct = List<Int>()

@@ -31,3 +31,6 @@ pub fn tab_line(tab: BrowserTab, string: Int) -> Text {
 pub fn song_grip(tab: BrowserTab) -> Text {
   tab.texts(css(".grip-choice [aria-pressed=true]")).join("")
 }
+
+// The tab's columns count from 1.
+pub fn song_column(number: Int) -> Text { css(".tablature li:nth-child({number}) .column") }

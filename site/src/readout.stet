@@ -1,10 +1,26 @@
 // The name of whatever is ringing.
+import ./chart { Entry }
 import ./finder
 import ./naming
 import ./notes
 import ./player
 
-pub live named = naming.of(player.heard, preferred: finder.wanted)
+// This is the song's chord that was last heard, until something else is asked for or all is silent.
+var from_song: Entry? = none
+
+live as_written = if @from_song is some(entry) { naming.as_written(player.heard, entry) } else { none }
+
+pub live named = @as_written else naming.of(player.heard, preferred: finder.wanted)
+
+pub fn name_as(entry: Entry) { @from_song = entry }
+
+pub fn forget_song() { @from_song = none }
+
+task forget_in_silence {
+  run while player.ringing.is_empty()
+
+  forget_song()
+}
 
 live position = {
   cents = player.guitar.cents_off_fret()

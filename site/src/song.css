@@ -1,4 +1,4 @@
-.song { display: grid; grid-template-columns: minmax(0, 1fr); grid-column: 1 / -1; gap: 10px }
+.song { display: grid; grid-template-columns: minmax(0, 1fr); grid-column: 1 / -1; gap: 10px; outline: none }
 .song p { margin: 0 }
 .grip-choice { --gap: 8px }
 
@@ -38,6 +38,7 @@ li::before {
 }
 
 .column {
+  --paper: var(--panel);
   position: relative;
   display: grid;
   grid-template: var(--heading) repeat(10, var(--line)) / minmax(0, 1fr);
@@ -45,8 +46,13 @@ li::before {
   width: 100%;
   padding: 0 0 4px;
   border-radius: 6px;
+  background: var(--paper);
   text-align: center;
+  cursor: pointer;
 }
+
+.column:focus-visible { z-index: 1 }
+@media (hover: hover) { .column:hover { --paper: #3a2c23 } }
 
 .name { color: var(--cream); font-size: 0.9rem; line-height: var(--heading); white-space: nowrap }
 
@@ -59,7 +65,7 @@ li::before {
   line-height: var(--line);
 }
 
-.line span { padding-inline: 3px; border-radius: 4px; background: var(--panel); color: var(--string) }
+.line span { padding-inline: 3px; border-radius: 4px; background: var(--paper); color: var(--string) }
 
 .unmade {
   position: absolute;
@@ -67,7 +73,7 @@ li::before {
   padding: 3px 0;
   border: 1px dashed var(--muted-foreground);
   border-radius: 4px;
-  background: var(--panel);
+  background: var(--paper);
   color: var(--muted-foreground);
   font-size: 0.72rem;
   line-height: 1.2;

@@ -1,6 +1,8 @@
 // The panel where a song's chords are typed, and shown as tab.
 import ./chart { Mistake }
+import ./choices { ChoiceButton, ChoicePanel }
 import ./copedent { all_strings }
+import ./directions
 import ./grips { Grip }
 import ./setup
 import ./songbook
@@ -15,7 +17,7 @@ fn message_for(mistake: Mistake) -> Text {
 }
 
 pub view SongPanel() {
-  <section class="panel song" aria-label="Song">
+  <ChoicePanel class="panel song" aria-label="Song" tabindex="-1">
     <header class="row">
       <h2>"Song"</h2>
       <GripChoice/>
@@ -30,10 +32,10 @@ pub view SongPanel() {
         "Total bar movement: " <b>{songbook.arranged.frets_moved.with_noun("fret", "frets")}</b>
       </p>
       <ol class="tablature" aria-label="Tab">
-        for i, column in songbook.arranged.columns key i { <li><TabColumn column={column}/></li> }
+        for i, column in songbook.arranged.columns key i { <li><TabColumn index={i} column={column}/></li> }
       </ol>
     }
-  </section>
+  </ChoicePanel>
 }
 
 view GripChoice() {
@@ -68,8 +70,18 @@ view ChordBox() {
   </small>
 }
 
-view TabColumn(column: Column) {
-  <div class="column">
+view TabColumn(index: Int, column: Column) {
+  way = if column.route is some(route) {
+    "{directions.place(route)}, {directions.string_list(route.strings)}"
+  } else {
+    "Can't be made"
+  }
+
+  <ChoiceButton
+    class="plain column"
+    aria-label="Chord {index + 1}, {column.entry.symbol()}: {way}"
+    choice={:column(index)}
+  >
     <b class="name">{column.entry.symbol()}</b>
     for string in all_strings {
       mark = column.mark(string, setup.copedent)
@@ -77,6 +89,6 @@ view TabColumn(column: Column) {
         if not mark.is_empty() { <span>{mark}</span> }
       </span>
     }
-    if column.route is none { <span class="unmade">"Can't be made"</span> }
-  </div>
+    if column.route is none { <span class="unmade">{way}</span> }
+  </ChoiceButton>
 }

@@ -5,6 +5,7 @@ import ./pedals { Pedal, Pedals }
 pub const last_fret = 24
 pub const cents_per_fret = 100
 pub const ring_ms = 15_000
+const fading_ms = 6_000
 
 // At fret 0 the bar is at the nut, and the strings are open.
 pub type Fret = Int where 0 <= it <= last_fret
@@ -50,6 +51,15 @@ pub fn Steel.life(self, string: StringNumber) -> F64 {
   claim 0.0 <= result <= 1.0
 
   F64(@ms_left[string - 1]) / F64(ring_ms)
+}
+
+// Returns those of the strings that are too faint to melt into another chord, or are silent.
+pub fn Steel.fading_among(self, strings: [StringNumber]) -> List<StringNumber> {
+  claim every string: StringNumber {
+    result.has(string) == (strings.has(string) and @ms_left[string - 1] < 6_000)
+  }
+
+  strings.filter(string => @ms_left[string - 1] < fading_ms)
 }
 
 pub fn Steel.times_picked(self, string: StringNumber) -> Int { @picks[string - 1] }

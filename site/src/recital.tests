@@ -1,0 +1,139 @@
+import test_tabs { BrowserTab, css, open_blank_tab, open_tab, wait }
+import ./amplifier { Speakers }
+import ./reading { chord, pedals_down, position, press_each, ringing_notes, song_column }
+import ./silence { NoSpeakers }
+
+with test_tabs, Speakers = NoSpeakers {}
+
+fn open_with(song: Str) -> BrowserTab {
+  tab = open_tab("/")
+  tab.type("Chords", song)
+  tab.focus("Bar")
+  tab
+}
+
+fn sounding(tab: BrowserTab) -> Text { "{chord(tab)} at {position(tab)} {pedals_down(tab)}".trim() }
+
+fn words(tab: BrowserTab) -> Text { tab.texts(css(".readout .words")).join("") }
+
+// Returns each ringing string with its seconds left, to the nearest one, as in "3:15 4:9".
+fn seconds_left(tab: BrowserTab) -> Text {
+  all_strings
+    .filter(string => tab.count(css(".wire.ringing.string-{string}")) == 1)
+    .map(string => {
+      style = tab.attribute(css(".wire.string-{string}"), "style") else ""
+      life = style.cut_text("--life:").1?.cut(';').0.trim().to_float()
+        else panic("a wire shows its life")
+      "{string}:{(life * 15.0).to_fixed(0)}"
+    })
+    .join(" ")
+}
+
+test "a column mutes the other strings, sets the pedals and slides there, by mouse or by key" {
+  set_time_limit(120s)
+  tab = open_with("G C D G")
+  press_each(tab, "z 4")
+  tab.press_in("Pedal C", "enter")
+  wait(3s)
+  key = each("", "enter", "space")
+  if key == "" { tab.click(song_column(2)) } else { tab.press_in(song_column(2), key) }
+  expect (seconds_left(tab), pedals_down(tab)) == ("3:15 4:12 5:15", "AF")
+  wait(200ms)
+  expect position(tab).ends_with("¢")
+  wait(1s)
+  expect sounding(tab) == "C at Fret 11 AF"
+  expect tab.name_of(song_column(2)) == "Chord 2, C: Fret 11 · A+F, strings 3 4 5"
+}
+
+test "a column picks a string with just under 6 seconds left, and not one with just over" {
+  set_time_limit(120s)
+  tab = open_with("G Em")
+  tab.press("3")
+  wait(400ms)
+  tab.press("4")
+  wait(8800ms)
+  tab.click(song_column(2))
+  expect seconds_left(tab) == "3:15 4:6 5:15"
+}
+
+test "a rest mutes everything, and leaves the bar and the pedals" {
+  tab = open_with("Em C@2")
+  tab.click(song_column(1))
+  tab.press("9")
+  tab.click(song_column(2))
+  wait(1s)
+  expect (seconds_left(tab), sounding(tab)) == ("", "at Fret 3 A")
+}
+
+test "the page names a chord as the song does, and Melt into keeps its own" {
+  tab = open_with("G Em Am7 D7 G C6@3")
+  tab.click(song_column(3))
+  expect (sounding(tab), words(tab)) == ("Am7 at Fret 3 AB", "A minor seventh, or C6")
+  tab.click(song_column(6))
+  expect (sounding(tab), words(tab)) == ("C6 at Fret 3 AB", "C sixth, or Am7")
+  expect tab.texts(css(".finder h2 em")) == ["C major"]
+}
+
+test "the page spells a chord as the song does" {
+  tab = open_with("Gb F#")
+  tab.click(song_column(1))
+  wait(1s)
+  expect (chord(tab), words(tab), ringing_notes(tab)) == ("G♭", "G♭ major", "B♭ G♭ D♭")
+  tab.click(song_column(2))
+  expect (chord(tab), words(tab), ringing_notes(tab)) == ("F♯", "F♯ major", "A♯ F♯ C♯")
+}
+
+test "the song's name lasts through a pedal, but not through a silence or a choice under Melt into" {
+  tab = open_with("Gb")
+  tab.click("Root F♯")
+  tab.click(song_column(1))
+  wait(1s)
+  tab.key_down("a")
+  expect chord(tab) == "D♯m"
+  tab.key_up("a")
+  expect chord(tab) == "G♭"
+  match each("silence", "root", "suggestion") {
+    "silence" => press_each(tab, "x q")
+    "root" => tab.click("Root F♯")
+    else => tab.click(css(".route", showing: "You're there"))
+  }
+
+  expect chord(tab) == "F♯"
+}
+
+fn open_on_touch_screen(width: Int, height: Int) -> BrowserTab {
+  tab = open_blank_tab()
+  tab.add_touch_screen()
+  tab.resize(width, height)
+  tab.visit("/")
+  tab.press("x")
+
+  // The warning that there's no sound would cover some of the columns.
+  tab.click(css(".toast button"))
+  tab
+}
+
+test "a finger chooses a column as it lifts, whether or not another is down" {
+  set_time_limit(120s)
+  tab = open_on_touch_screen(1280, 1400)
+  other = each("", "Lever G", "Bar")
+  if other != "" { tab.finger_down(other, 40.0, 40.0) }
+  tab.finger_down(song_column(3), 30.0, 60.0, finger: 2)
+  expect chord(tab) == ""
+  tab.finger_up(finger: 2)
+  wait(1s)
+  expect sounding(tab) == "C at Fret 3 AB"
+}
+
+test "a swipe over the tab scrolls a phone's page, and plays nothing" {
+  tab = open_on_touch_screen(390, 800)
+  tab.finger_down(song_column(2), 30.0, 60.0)
+  before = tab.bounding_box(css(".song")).y
+  tab.finger_move(song_column(2), 30.0, -100.0)
+  tab.finger_up()
+  tab.finger_down(song_column(2), 5.0, 60.0)
+  tab.finger_move(song_column(2), 45.0, 60.0)
+  tab.finger_up()
+  wait(1s)
+  expect tab.bounding_box(css(".song")).y < before - 100.0 and sounding(tab) == "at Fret 3"
+}
