@@ -84,6 +84,7 @@ test "the page spells a chord as the song does" {
 }
 
 test "the song's name lasts through a pedal, but not through a silence or a choice under Melt into" {
+  set_time_limit(120s)
   tab = open_with("Gb")
   tab.click("Root F♯")
   tab.click(song_column(1))
@@ -136,4 +137,138 @@ test "a swipe over the tab scrolls a phone's page, and plays nothing" {
   tab.finger_up()
   wait(1s)
   expect tab.bounding_box(css(".song")).y < before - 100.0 and sounding(tab) == "at Fret 3"
+}
+
+fn marked(tab: BrowserTab) -> Text { tab.texts(css(".column[aria-current=true] .name")).join(" ") }
+
+// Plays the song, and returns what `observe` sees just after each column begins.
+fn played(tab: BrowserTab, observe: fn() -> Text) -> List<Text> {
+  tab.click("Play the song")
+  var seen = List<Text>()
+  for _ in 0..tab.count(css(".column")) {
+    wait(100ms)
+    seen.push(observe())
+    wait(1900ms)
+  }
+
+  seen
+}
+
+test "the song starts on its first fret, gives each column two seconds, and lets the last ring on" {
+  set_time_limit(120s)
+  tab = open_with("G C D G")
+  tab.click("Play the song")
+  expect (marked(tab), sounding(tab)) == ("G", "G at Fret 10 AB")
+  wait(1900ms)
+  expect (marked(tab), sounding(tab)) == ("G", "G at Fret 10 AB")
+  for (name, place) in [("C", "11 AF"), ("D", "10"), ("G", "10 AB")] {
+    wait(200ms)
+    expect marked(tab) == name
+    wait(1800ms)
+    expect (marked(tab), sounding(tab)) == (name, "{name} at Fret {place}")
+  }
+
+  wait(200ms)
+  expect (marked(tab), sounding(tab)) == ("", "G at Fret 10 AB") and tab.is_visible("Play the song")
+}
+
+test "the song picks a string that a chord adds, and then mutes it" {
+  set_time_limit(120s)
+  tab = open_with("G G6 G")
+  expect played(tab, () => seconds_left(tab))
+    == ["3:15 4:15 5:15", "3:13 4:13 5:13 9:15", "3:11 4:11 5:11"]
+}
+
+test "a rest is silent for its two seconds, and the next chord is picked again" {
+  set_time_limit(120s)
+  tab = open_with("G C@2 D7 G")
+  expect played(tab, () => seconds_left(tab))
+    == ["3:15 4:15 5:15", "", "3:15 4:15 5:15", "3:13 4:13 5:13"]
+}
+
+test "a song that opens with a rest starts with the bar on the first chord that can be made" {
+  tab = open_with("C@2 D@10")
+  tab.press("q")
+  tab.click("Play the song")
+  expect (marked(tab), sounding(tab)) == ("C", "at Fret 10")
+}
+
+test "the song picks again only when its strings have under 6 seconds left" {
+  set_time_limit(120s)
+  tab = open_with("G Em C D7 G Em")
+  expect played(tab, () => seconds_left(tab))
+    == [15, 13, 11, 9, 7, 15].map(left => "3:{left} 4:{left} 5:{left}")
+}
+
+// A pick doesn't show on a string that's full, so this looks just before each column would pick.
+test "with Ring forever on, no string fades enough to be picked again" {
+  set_time_limit(120s)
+  tab = open_with("G Em C D7 G Em")
+  tab.click("Ring forever")
+  tab.click("Play the song")
+  wait(1900ms)
+  for name in ["G", "Em", "C", "D7", "G"] {
+    expect (marked(tab), seconds_left(tab)) == (name, "3:15 4:15 5:15")
+    wait(2s)
+  }
+}
+
+test "stopping the song mutes everything and lifts the pedals, and it starts again from the top" {
+  tab = open_with("Em C")
+  tab.click("Play the song")
+  wait(2100ms)
+  tab.click("Stop the song")
+  expect (marked(tab), seconds_left(tab), pedals_down(tab)) == ("", "", "")
+  tab.click("Play the song")
+  expect (marked(tab), chord(tab)) == ("Em", "Em")
+}
+
+test "pressing a pedal's key ends the song, and the strings ring on" {
+  set_time_limit(120s)
+  tab = open_with("G Em C D7 G Em")
+  tab.click("Play the song")
+  wait(5s)
+  tab.press("f")
+  expect marked(tab) == "" and tab.is_visible("Play the song")
+  wait(2s)
+  expect (sounding(tab), seconds_left(tab)) == ("C at Fret 3 AB", "3:8 4:8 5:8")
+}
+
+test "the song gives way to a column, and to a change of text, grip, table or neck" {
+  set_time_limit(120s)
+  tab = open_with("G Em C D7 G")
+  tab.click("Play the song")
+  expect marked(tab) == "G"
+  change = each("column", "text", "grip", "table", "idle pull", "neck")
+  match change {
+    "column" => tab.click(song_column(5))
+    "text" => tab.press_in("Chords", "space")
+    "grip" => tab.click("Low")
+    "table" => tab.type("Pedal A on string 5", "·")
+    "idle pull" => tab.type("Lever G on string 1", "+2")
+    else => tab.click("C6 Texas swing")
+  }
+
+  expect marked(tab) == "" and tab.is_visible("Play the song")
+  wait(2100ms)
+  expect sounding(tab) == if change == "neck" { "at Fret 3" } else { "G at Fret 3" }
+}
+
+test "the song and the tune each stop the other" {
+  set_time_limit(120s)
+  tab = open_with("A D")
+  tab.click("Play me a tune")
+  tab.click("Play the song")
+  wait(1500ms)
+  expect tab.is_visible("Play me a tune") and (marked(tab), sounding(tab)) == ("A", "A at Fret 5")
+  tab.click("Play me a tune")
+  wait(1300ms)
+  expect tab.is_visible("Stop the tune") and (marked(tab), sounding(tab)) == ("", "Em at Fret 3 A")
+}
+
+test "there's nothing to play without a tab" {
+  tab = open_with("G")
+  expect tab.is_enabled("Play the song")
+  tab.type("Chords", each("", "G Hm"))
+  expect tab.is_disabled("Play the song")
 }

@@ -53,6 +53,7 @@ li::before {
 
 .column:focus-visible { z-index: 1 }
 @media (hover: hover) { .column:hover { --paper: #3a2c23 } }
+.column[aria-current="true"] { --paper: #4a3620; box-shadow: inset 0 0 0 2px var(--lamp) }
 
 .name { color: var(--cream); font-size: 0.9rem; line-height: var(--heading); white-space: nowrap }
 

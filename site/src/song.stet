@@ -1,9 +1,11 @@
 // The panel where a song's chords are typed, and shown as tab.
+import icons { Icon }
 import ./chart { Mistake }
 import ./choices { ChoiceButton, ChoicePanel }
 import ./copedent { all_strings }
 import ./directions
 import ./grips { Grip }
+import ./recital
 import ./setup
 import ./songbook
 import ./steel
@@ -21,6 +23,7 @@ pub view SongPanel() {
     <header class="row">
       <h2>"Song"</h2>
       <GripChoice/>
+      <PlayButton/>
     </header>
     <ChordBox/>
     if songbook.mistake is some(mistake) {
@@ -36,6 +39,20 @@ pub view SongPanel() {
       </ol>
     }
   </ChoicePanel>
+}
+
+view PlayButton() {
+  <button
+    class="tune"
+    disabled={songbook.arranged.columns.is_empty()}
+    on.click={if recital.play.running { recital.stop() } else { recital.play() }}
+  >
+    if recital.play.running {
+      <Icon name={icons.square}/>"Stop the song"
+    } else {
+      <Icon name={icons.play}/>"Play the song"
+    }
+  </button>
 }
 
 view GripChoice() {
@@ -80,6 +97,7 @@ view TabColumn(index: Int, column: Column) {
   <ChoiceButton
     class="plain column"
     aria-label="Chord {index + 1}, {column.entry.symbol()}: {way}"
+    aria-current={index == recital.current}
     choice={:column(index)}
   >
     <b class="name">{column.entry.symbol()}</b>
