@@ -42,6 +42,7 @@ li::before {
   position: relative;
   display: grid;
   grid-template: var(--heading) repeat(10, var(--line)) / minmax(0, 1fr);
+  align-items: stretch;
   gap: 0;
   width: 100%;
   padding: 0 0 4px;

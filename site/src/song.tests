@@ -99,6 +99,16 @@ test "a song can have 64 chords, and no more" {
   expect mistake(tab).contains("up to 64 chords") and song_names(tab) == ""
 }
 
+test "all ten lines are drawn, though most are empty, and run on from one column to the next" {
+  tab = open_tab("/")
+  boxes = tab.bounding_boxes(css(".column .line"))
+  expect boxes.size == 5 * 10 and boxes.all(box => box.height > 10.0)
+  for i in 10..boxes.size {
+    before = boxes[i - 10]
+    expect boxes[i].y == before.y and (before.x + before.width - boxes[i].x).abs() < 1.0
+  }
+}
+
 test "the longest song, with the longest names, fits each size of screen" {
   set_time_limit(120s)
   tab = open_tab("/")
