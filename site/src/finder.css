@@ -45,3 +45,9 @@ li { margin: 0 }
 @media (width >= 1080px) {
   .finder { contain: size }
 }
+
+/* Above the song, it's one height for up to five suggestions, so the tab doesn't jump as it's heard. */
+@media (width < 1080px) {
+  .finder { min-height: 43rem }
+  .finder:not(:has(li:nth-child(6))) { contain: size }
+}

@@ -272,3 +272,16 @@ test "there's nothing to play without a tab" {
   tab.type("Chords", each("", "G Hm"))
   expect tab.is_disabled("Play the song")
 }
+
+// Melt into is above the tab on a phone, and its list comes and goes with the strings.
+test "the tab stays where it is as its chords are heard" {
+  set_time_limit(120s)
+  tab = open_on_touch_screen(each(360, 768), 3000)
+  tab.type("Chords", "G C@2 G#7sus4@24 Dbmaj9")
+  tab.click("Full")
+  before = tab.bounding_box(css(".tablature")).y
+  for number in 1..=4 {
+    tab.press_in(song_column(number), "enter")
+    expect tab.bounding_box(css(".tablature")).y == before
+  }
+}

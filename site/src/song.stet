@@ -35,7 +35,9 @@ pub view SongPanel() {
         "Total bar movement: " <b>{songbook.arranged.frets_moved.with_noun("fret", "frets")}</b>
       </p>
       <ol class="tablature" aria-label="Tab">
-        for i, column in songbook.arranged.columns key i { <li><TabColumn index={i} column={column}/></li> }
+        for i, column in songbook.arranged.columns key i {
+          <li><TabColumn index={i} column={column}/></li>
+        }
       </ol>
     }
   </ChoicePanel>
