@@ -17,7 +17,13 @@ import ./steel { Steel }
 with Speakers = BrowserSpeakers {}
 
 // Nothing picks a string but a key, a string's own button, a grip, the tune or the song.
-claim never uses Steel.pick except [keyboard.key_down, guitar.Pick, Grips, jukebox.play, recital.hear]
+claim never uses Steel.pick except [
+  keyboard.key_down,
+  guitar.Pick,
+  Grips,
+  jukebox.play,
+  recital.hear,
+]
 
 // Nothing is saved but an edit or a choice of neck or grip, so loading the page overwrites nothing.
 claim never uses Storage.set except [

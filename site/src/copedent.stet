@@ -67,6 +67,17 @@ pub fn Copedent.note(self, string: StringNumber, down: Pedals) -> Int {
   @open_note(string) + @bend(string, down)
 }
 
+// Returns those of the pedals that pull a string. They alone give it the same note.
+pub fn Copedent.pulling(self, string: StringNumber, down: Pedals) -> Pedals {
+  claim every pedal: Pedal {
+    result.has(pedal) == (down.has(pedal) and @pull(pedal, string) != 0)
+  }
+
+  claim @note(string, result) == @note(string, down)
+
+  Pedals(down.list().filter(pedal => @pull(pedal, string) != 0))
+}
+
 // Whatever else is down, a pedal moves each string by just what's listed, and then gives it back.
 pub proof fn a_pedal_pulls_what_it_lists(
   copedent: Copedent,

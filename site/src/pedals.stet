@@ -86,9 +86,9 @@ pub fn Pedals.can_be_held(self) -> Bool {
 pub fn all_that_can_be_held() -> List<Pedals> {
   claim every down: Pedals { result.has(down) == down.can_be_held() }
 
-  List
-    .filled_by(combination_count, bits => Pedals { bits: u8(bits) })
-    .filter(down => down.can_be_held())
+  combinations = List.filled_by(combination_count, bits => Pedals { bits: u8(bits) })
+  prove every down: Pedals { combinations[down.bits] == down }
+  combinations.filter(down => down.can_be_held())
 }
 
 expect all_that_can_be_held().size == 3 * 2 * 3 * 4

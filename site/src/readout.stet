@@ -8,7 +8,11 @@ import ./player
 // This is the song's chord that was last heard, until something else is asked for or all is silent.
 var from_song: Entry? = none
 
-live as_written = if @from_song is some(entry) { naming.as_written(player.heard, entry) } else { none }
+live as_written = if @from_song is some(entry) {
+  naming.as_written(player.heard, entry)
+} else {
+  none
+}
 
 pub live named = @as_written else naming.of(player.heard, preferred: finder.wanted)
 

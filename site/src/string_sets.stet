@@ -13,7 +13,9 @@ pub fn of(is_chosen: pure fn(StringNumber) -> Bool) -> StringSet {
   claim every string: StringNumber { result.has(string) == is_chosen(string) }
 
   var set = StringSet {}
-  for string in all_strings {
+  for i, string in all_strings {
+    invariant every other: StringNumber { set.has(other) == (other <= i and is_chosen(other)) }
+
     if is_chosen(string) { set = StringSet { bits: set.bits | bit(string) } }
   }
 
@@ -54,9 +56,9 @@ pub fn StringSet.changes_to(self, other: StringSet) -> Int {
 pub fn StringSet.all_at(self, changes: Int) -> List<StringSet> {
   claim every other: StringSet { result.has(other) == (@changes_to(other) == changes) }
 
-  List
-    .filled_by(set_count, bits => StringSet { bits: u16(bits) })
-    .filter(other => @changes_to(other) == changes)
+  sets = List.filled_by(set_count, bits => StringSet { bits: u16(bits) })
+  prove every other: StringSet { sets[other.bits] == other }
+  sets.filter(other => @changes_to(other) == changes)
 }
 
 expect StringSet([10, 1, 1]).list() == [1, 10]
