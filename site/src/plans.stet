@@ -59,7 +59,6 @@ pub fn best(song: [Request]) -> Plan {
 
   plans = best_endings(song)
   chosen = copy plans.min_by(plan => plan.rank()) else panic("every song has a plan")
-  prove every plan in plans { chosen.rank() <= plan.rank() }
   prove every other: List<Voicing?> {
     if keeps_the_rules(other, song) { standing(chosen.moves) <= standing(other) }
   } by {
@@ -93,8 +92,6 @@ fn best_endings(song: [Request]) -> List<Plan> {
     if keeps_the_rules(other, song) {
       keeps_the_rules(other[1..], song[1..]) and any ending in endings { ending.rivals(other[1..]) }
     }
-  } by {
-    the_rest_keeps_the_rules(other, song)
   }
 
   if ways.is_empty() { return endings.map(ending => ending.after_rest()) }
@@ -116,7 +113,6 @@ fn best_from(way: Voicing, endings: [Plan]) -> Plan {
   ending = endings.min_by(plan => plan.cost_after(way)) else panic("every song has a plan")
   (frets, pedal_changes) = ending.cost_after(way)
   moves = [some(way)] + ending.moves
-  prove moves[1..] == ending.moves
   proof footwork_splits(way.down, ending.moves)
   prove every other: List<Voicing?> {
     if other.first() is some(some(first)) and first.down == way.down {

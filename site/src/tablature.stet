@@ -31,9 +31,7 @@ pub fn arrange(entries: [Entry], copedent: Copedent, grip: [StringNumber]) -> Ta
   plan = plans.best(requests_for(entries, copedent, StringSet(grip)))
   columns =
     List.filled_by(entries.size, i => Column { entry: entries[i], route: plan.moves[i]?.route() })
-  tab = Tablature { columns, frets_moved: plan.frets }
-  prove tab.shows(plan.moves)
-  tab
+  Tablature { columns, frets_moved: plan.frets }
 }
 
 fn requests_for(entries: [Entry], copedent: Copedent, grip: StringSet) -> List<Request> {

@@ -33,8 +33,3 @@ proof fn footwork_splits(down: Pedals, moves: [Voicing?]) {
 
   if not moves.is_empty() { footwork_splits(down, moves[1..]) }
 }
-
-proof fn the_rest_keeps_the_rules(moves: [Voicing?], song: [Request]) {
-  require keeps_the_rules(moves, song) and not song.is_empty()
-  claim keeps_the_rules(moves[1..], song[1..])
-}

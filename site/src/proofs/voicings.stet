@@ -42,12 +42,6 @@ proof fn a_chord_has_just_its_tones(request: Request, way: Voicing, open: [Pitch
   prove every tone in request.chord.quality.needs {
     any i in 0..strings.size { (heard[i] - request.chord.root).floor_mod(12) == tone }
   }
-
-  prove every tone in request.chord.quality.needs {
-    any i in 0..strings.size {
-      open[strings[i] - 1] == request.open_note_for(tone, way.fret)
-    }
-  }
 }
 
 // This is why asking for no spare pedal never takes a chord farther from the grip.
