@@ -27,7 +27,7 @@ pub view SongPanel() {
     </header>
     <ChordBox/>
     if songbook.mistake is some(mistake) {
-      <p id="song-mistake" class="alert danger mistake" role="alert">{message_for(mistake)}</p>
+      <p class="alert danger mistake" role="alert">{message_for(mistake)}</p>
     } else if songbook.arranged.columns.is_empty() {
       <p class="muted">"Type some chords, and their tab will show here."</p>
     } else {

@@ -78,6 +78,14 @@ test "a pedal that a key is holding still lifts once the box has the focus" {
   expect pedals_down(tab) == ""
 }
 
+test "F8 still reaches Undo from the box" {
+  tab = open_tab("/")
+  tab.type("Pedal A on string 5", "·")
+  tab.click("Back to standard")
+  tab.press_in("Chords", "F8")
+  expect tab.is_focused("Undo")
+}
+
 test "a mistake gives a message and no tab, and an empty box gives neither" {
   tab = open_tab("/")
   for (text, named) in [("G Hm C", "“Hm”"), ("G C@25", "“C@25”")] {
