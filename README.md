@@ -57,13 +57,14 @@ needs an https address or localhost.
   the others alone, and releasing it puts them back. Pulls on one string add together, and the bar
   raises every string alike.
 - **The table.** Editing a pull or tuning a string changes nothing else in it.
-- **Saving.** Nothing writes to the browser's storage but an edit, **Back to standard** with its Undo,
-  and a choice of neck. That loading the page does none of those is only tested.
+- **Saving.** Nothing writes to the browser's storage but an edit to a table or the song, **Back to
+  standard** with its Undo, and a choice of neck or of the song's grip. That loading the page does none
+  of those is only tested.
 - **Ringing.** Only a pick starts a string or strikes it again. A pick or a mute leaves the other
   strings alone, and setting the bar or the pedals stops none. A pick gives a string 15 seconds to
-  count down. Nothing on the page picks but the keyboard, the strings' ends, the row of grips and the
-  tune, so a suggestion never does. The only keys that are read as picks are a string's own digit,
-  without Shift, and a grip's letter.
+  count down. Nothing on the page picks but the keyboard, the strings' ends, the row of grips, the tune
+  and the song's columns, so a suggestion never does. The only keys that are read as picks are a
+  string's own digit, without Shift, and a grip's letter.
 - **Taps.** A finger's lift is read as choosing only what was recorded when that finger landed, and
   the record goes with the lift, so it can't choose twice. That a tap does choose is only tested.
 - **Slides.** A slide's path never overshoots, and ends exactly on its fret.
@@ -82,6 +83,15 @@ needs an https address or localhost.
   - None is listed twice, or has a pedal that it could do without.
   - Ranking puts the least bar movement first, then the fewest pedal changes, and drops nothing. No
     way that keeps every string is nearer than the first.
+- **A song's plan,** from the chords and pins that were read, on any grip:
+  - Each column's fret, pedals and strings make its chord, on its pin if it has one. One player can
+    hold the pedals, and none can be let up without losing the chord on those strings.
+  - No way that one player can hold adds and drops fewer of the grip's strings, counting only the
+    pinned fret if there is one. A column is a rest just when there's no such way at all.
+  - No other plan within those rules moves the bar less. None that ties has fewer presses and
+    releases, and none that ties on both starts on a lower fret. The total is the plan's own.
+  - The pedals that are chosen for a string's mark are just those that are down and pull it, and
+    they alone give it the same note. Writing the mark out is only tested.
 
 **Where the proofs stop.** They're about the rules' values, and not about what the page draws or the
 speakers play. They take the table of each chord's tones as given. Those about who may pick or save,
@@ -101,6 +111,12 @@ rule out a panic.
 - The pointer and touch, with two fingers and interrupted gestures. Telling a tap from a swipe or a
   double tap, in taps.tests and test/taps.mjs. A double click on a suggestion, in finder.tests and
   test/double_click.mjs.
+- Reading a song's text, in chart.tests. That the page plans from the current text, grip and table, and
+  draws that plan, in song.tests. The plan is also compared with a model that tries everything, and
+  test/long_song.mjs times 64 chords on tables that are hard to search.
+- Hearing a column and playing the song, in recital.tests: what's picked and when, the chord's name,
+  and giving way. With **Ring forever** on, the test sees that no string fades, and can't count picks.
+- That damage to the song leaves the tables, and the reverse, in songbook.tests.
 - The standard tables, changing necks, saving and Undo, the tunes, the lines in the sky, and the fit
   on small screens.
 - That damage to one neck's saved table leaves the other's, and the notice, in saves.tests.
@@ -114,15 +130,16 @@ uses its standard table.
 
 - A string rings for 15 seconds, to within a tenth, or until it's muted. **Ring forever** holds it.
 - Pulls in the same direction add, since each pedal moves a string by exactly what it lists.
-- Suggestions may combine any pedals.
+- Suggestions may combine any pedals, though a song's plan may not.
 - A suggestion has only the pedals that it needs, so it may tell you to release a spare one.
 - A way that mutes is offered only when none keeps every string. There's then one for each fret that
   can make the chord, with the fewest strings muted.
 - Ties in bar movement go to the fewest pedal changes.
-- The bar, strings, pedals, grips and the buttons under **Melt into** take several fingers at once.
-  The others need an ordinary tap with no other finger down.
+- The bar, strings, pedals, the row of grips, the tab's columns and the buttons under **Melt into** take
+  several fingers at once. The others need an ordinary tap with no other finger down.
 - Under **Melt into**, a finger chooses as it lifts, and chooses what it landed on, even if the list
-  has changed since. One that strays over 15 pixels is a swipe, and chooses nothing. Nor does a touch
+  has changed since. In the tab it chooses the column in that place, as the plan has it by then.
+  One that strays over 15 pixels is a swipe, and chooses nothing. Nor does a touch
   that stops a scroll, or a double tap's second half if something else has come under it.
 - A finger on the bar takes it back from a suggestion by moving over 5 pixels. If it just lifts, the
   slide finishes.
@@ -134,6 +151,17 @@ uses its standard table.
   or isn't JSON. Any other neck uses its standard table, and a notice names it until it's dismissed or
   a table is edited. That edit moves the damaged text to "tables.unread" in the browser's storage, or
   to "tables.unread.2" and so on. Having no save is no damage, nor is a good save of only one neck.
+- In a song, a root or a bass note has at most one sharp or flat, and a pin comes last, as in `G/B@3`.
+  A chord could do without a pedal if the same strings at the same fret make it with fewer.
+- The tab and the page's name for a chord keep the song's spelling, so `A#` is A♯ and not B♭. That name
+  holds whenever the notes are that chord, until all is silent, the tune starts, or you choose a chord
+  or a suggestion under **Melt into**.
+- A rest leaves the bar and the pedals where they are. A song that opens with one starts with the bar
+  on the first chord that can be made. Choosing a column while the song plays counts as joining in.
+- A damaged song's notice stays until it's dismissed or the song is edited. That edit moves the damaged
+  text to "song.unread".
+- Where **Melt into** is above the song, it keeps one height for its short list, so the tab stays still
+  as it's heard. The page doesn't scroll to follow the song.
 - Volume, **Bar vibrato** and **Ring forever** aren't saved.
 - The keys move the bar by whole frets. Between frets, where the pointer can hold it, the pitch is
   exact, and the chord is named for the nearest fret.
@@ -148,13 +176,15 @@ uses its standard table.
 It's all in site/src.
 
 - **Rules,** with no vars or views: pedals, copedent (the table), necks, steel, notes, chords, naming,
-  routes, directions, grips, frets, taps, saves, trail and tunes. proofs/routes has the search's
-  lemmas.
+  routes, directions, grips, frets, taps, saves, trail and tunes. For a song there are chart (its
+  text), string_sets, voicings, plans and tablature. proofs/ has the searches' lemmas.
 - **Sound:** voice, reverb and synth make the samples, and amplifier runs them on the audio thread.
-- **State:** player, setup and keyboard.
-- **Views:** app, sky, readout, guitar, fretboard, pedalboard, finder, pull_table and jukebox.
+- **State:** player, setup, keyboard, songbook and recital.
+- **Views:** app, sky, readout, guitar, fretboard, pedalboard, finder, song, choices, pull_table and
+  jukebox.
 
 The page uses Stet's look, extra/data_table, toasts and icons. It leaves out three parts that might
 have fit. widgets/shortcuts hears presses, and a pedal also needs its key's release. A combobox for
 the chord, or data_table's grid for the pulls, would take the letters and digits that play the
-guitar, so the page has buttons and selects, and can be played wherever the focus is.
+guitar, so the page has buttons and selects, and can be played wherever the focus is, except in the
+song's box. The tab isn't a data_table, since each column is one button, and the columns wrap.
