@@ -152,6 +152,7 @@ uses its standard table.
   a table is edited. That edit moves the damaged text to "tables.unread" in the browser's storage, or
   to "tables.unread.2" and so on. Having no save is no damage, nor is a good save of only one neck.
 - In a song, a root or a bass note has at most one sharp or flat, and a pin comes last, as in `G/B@3`.
+  Characters that don't show, such as a pasted zero-width space, are ignored.
   A chord could do without a pedal if the same strings at the same fret make it with fewer.
 - The tab and the page's name for a chord keep the song's spelling, so `A#` is A♯ and not B♭. That name
   holds whenever the notes are that chord, until all is silent, the tune starts, or you choose a chord

@@ -18,12 +18,24 @@ pub fn read(text: Str) -> List<Entry> fails Mistake {
 
   var entries = List<Entry>()
   for word in unicode.words(text.replace("|", " ")) {
-    entry = entry_for(word) else fail Mistake.not_a_chord(word)
+    seen = visible(word)
+    if seen.is_empty() { continue }
+    entry = entry_for(seen) else fail Mistake.not_a_chord(word)
     if entries.size == most_chords { fail Mistake.too_many }
     entries.push(entry)
   }
 
   entries
+}
+
+// Pasted text can have characters that don't show, and nobody could find one to take it out.
+fn visible(word: Str) -> Text {
+  var seen = ""
+  for char in word.chars {
+    if not unicode.is_default_ignorable(char) { seen.push_char(char) }
+  }
+
+  seen
 }
 
 // A word such as "F#m7/A@5" has a root, a kind of chord, a bass note and a pin, in that order.

@@ -6,6 +6,11 @@ test "chords are parted by spaces, line breaks and bar lines, and keep their spe
   expect read(each("", " \n", "| |")) == []
 }
 
+test "characters that don't show are no mistake" {
+  expect read("\u{200d}") == []
+  expect symbols("G\u{200b} \u{200e} B♭\u{fe0f}m") == "G B♭m"
+}
+
 test "a flat belongs to the root wherever it can, and any letter takes either sign" {
   expect read("Bb5 Ab9 Cb E# Fb B#").map(entry => entry.chord.symbol()).join(" ")
     == "B♭5 A♭9 B F E C"
