@@ -70,8 +70,11 @@ test "a 65th chord is one too many, unless a mistake comes before it" {
   expect read("{full}Hm G") fails Mistake.not_a_chord("Hm")
 }
 
-test "any text gives chords, or names a word that it has" (text: Text) {
+test "any text gives chords, or names a word that it has, or has too many" (text: Text) {
   _ = read(text) catch mistake {
-    expect mistake is :not_a_chord(word) and text.contains(word) and not word.is_blank()
+    expect match mistake {
+      :not_a_chord(word) => text.contains(word) and not word.is_blank()
+      :too_many => text.bytes.count(byte => byte is 'A'..='G') > 64
+    }
   }
 }
