@@ -25,27 +25,35 @@ const tables = {
   "one note": tableOf(e9.map(() => 60), () => 0),
 };
 
-// This runs in the page. It returns the milliseconds from an edit until its tab has been drawn.
-async function timeEdit(text) {
-  const [box, start] = [document.querySelector("textarea"), performance.now()];
+// This runs in the page, and ends once the edit's tab has been drawn.
+async function edit(text) {
+  const box = document.querySelector("textarea");
   box.value = text;
   box.dispatchEvent(new InputEvent("input", { bubbles: true }));
   await new Promise((resolve) => requestAnimationFrame(() => setTimeout(resolve)));
-  return performance.now() - start;
+}
+
+// This counts the page's own thread, and not its waits for the scripts that run beside this one.
+async function msWorked() {
+  const { metrics } = await send("Performance.getMetrics");
+  return metrics.find(({ name }) => name === "ThreadTime").value * 1000;
 }
 
 await withPage(async () => {
+  await send("Performance.enable");
   for (const [name, table] of Object.entries(tables)) {
     await run(`localStorage.clear(); localStorage.tables = ${JSON.stringify(JSON.stringify({ e9: table }))}; window.isOld = true`);
     await send("Page.reload");
     await expectSoon("the first song, and no notice", `!window.isOld && document.querySelectorAll(".column").length === 5 && !document.querySelector(".toast")`);
     for (const grip of [0, 3]) {
-      await run(`(${timeEdit})(""); document.querySelectorAll(".grip-choice button")[${grip}].click()`);
+      await run(`(${edit})(""); document.querySelectorAll(".grip-choice button")[${grip}].click()`);
       for (const song of songs) {
-        const ms = await run(`(${timeEdit})("${song}")`);
+        const before = await msWorked();
+        await run(`(${edit})("${song}")`);
+        const ms = (await msWorked()) - before;
         await expectSoon("64 columns", `document.querySelectorAll(".column").length === 64`);
         console.log(`${Math.round(ms)} ms for ${song.slice(0, 16)}… on grip ${grip} with ${name}`);
-        if (!(ms < 1000)) process.exitCode = 1;
+        if (!(0 < ms && ms < 1000)) process.exitCode = 1;
       }
     }
   }
