@@ -22,10 +22,21 @@ needs an https address or localhost.
 | Slide | Drag along the fretboard, or `←` and `→`. The bar settles on a fret when it's let go |
 | Use a pedal or a knee lever | Hold its letter, or hold it with the pointer. A quick click or tap latches it |
 | Find the next chord | Choose it under **Melt into**, and click a suggestion to go there |
+| See only ways that you can hold | Turn on **One player**, under **Melt into** |
 | Arrange a song | Type its chords under **Song**, and choose a grip |
 | Hear the song | Choose a column of the tab, or press **Play the song** |
 | Change what a pedal pulls | Edit the table at the bottom. The E9 and C6 necks each save their own |
 | Undo **Back to standard** | Press **Undo** within 10 seconds, or `F8` and `Enter`. Editing that neck takes it away |
+
+## One player
+
+- **While it's on,** no suggestion has A with C, D with G, or two of E, F and V, on either neck and with
+  any table. The short list, the count in **Show all** and the fretboard's marks all follow it.
+- **While it's off,** suggestions may combine any pedals.
+- **Flipping it** changes the list at once. It leaves the strings, the bar, the pedals, the tune, the
+  song and the tab alone, and any pedals can still be pressed by hand.
+- **Saving.** This browser keeps one setting for both necks. It's off on a first visit, and off with no
+  notice if the saved setting can't be read.
 
 ## Songs
 
@@ -130,10 +141,10 @@ uses its standard table.
 
 - A string rings for 15 seconds, to within a tenth, or until it's muted. **Ring forever** holds it.
 - Pulls in the same direction add, since each pedal moves a string by exactly what it lists.
-- Suggestions may combine any pedals, though a song's plan may not.
 - A suggestion has only the pedals that it needs, so it may tell you to release a spare one.
 - A way that mutes is offered only when none keeps every string. There's then one for each fret that
-  can make the chord, with the fewest strings muted.
+  can make the chord, with the fewest strings muted. With **One player** on, only the ways that one
+  player can hold count, so it may offer ways that mute where the switch off would keep every string.
 - Ties in bar movement go to the fewest pedal changes.
 - The bar, strings, pedals, the row of grips, the tab's columns and the buttons under **Melt into** take
   several fingers at once. The others need an ordinary tap with no other finger down.
@@ -141,6 +152,8 @@ uses its standard table.
   has changed since. In the tab it chooses the column in that place, as the plan has it by then.
   One that strays over 15 pixels is a swipe, and chooses nothing. Nor does a touch
   that stops a scroll, or a double tap's second half if something else has come under it.
+- If **One player** comes on while a finger is on a suggestion that it rules out, that finger chooses
+  nothing. The switch changes in every tab at once, and leaves **Show all** open or closed.
 - A finger on the bar takes it back from a suggestion by moving over 5 pixels. If it just lifts, the
   slide finishes.
 - A browser without `appearance: base-select` draws the table's lists itself, and the page hears no
