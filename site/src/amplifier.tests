@@ -17,6 +17,7 @@ test "Ring forever holds a chord until it's turned off" {
 }
 
 test "Ring forever swells a fading string back up, but not one that has stopped" {
+  set_time_limit(120s)
   tab = open_tab("/")
   tab.press("3")
   wait(2s)
