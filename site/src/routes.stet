@@ -19,12 +19,28 @@ pub fn Route.reaches(self, chord: Chord, copedent: Copedent) -> Bool {
 // Returns how far the bar has to move, in cents.
 pub fn Route.travel(self, bar: BarPosition) -> Int { (@fret * cents_per_fret - bar).abs() }
 
-pub data Search { copedent: Copedent, ringing: List<StringNumber>, chord: Chord }
+pub data Search {
+  copedent: Copedent,
+  ringing: List<StringNumber>,
+  chord: Chord,
+  is_for_one_player: Bool = false,
+}
+
+// The search asks this as it goes. Dropping routes afterward would miss the ways that one player
+// has by muting.
+pub fn Search.permits(self, down: Pedals) -> Bool {
+  claim if @is_for_one_player { result == down.can_be_held() } else { result }
+
+  not @is_for_one_player or down.can_be_held()
+}
 
 // Returns the routes that keep every string ringing. If there are none, it returns those that get
 // there by muting some.
 pub fn Search.routes(self) -> List<Route> {
   claim every route in result { route.reaches(@chord, @copedent) }
+
+  // One player is never asked for pedals that they can't hold.
+  claim every route in result { route.down.can_be_held() or not @is_for_one_player }
 
   // Nobody is ever told to use a string that has stopped.
   claim every route in result {
@@ -87,7 +103,9 @@ spec fn Search.must_mute(self) -> Bool {
 
 // Whether this is a way to the chord without picking, whatever it mutes.
 spec fn Search.allows(self, way: Route) -> Bool {
-  way.reaches(@chord, @copedent) and every string in way.strings { @ringing.has(string) }
+  @permits(way.down)
+    and way.reaches(@chord, @copedent)
+    and every string in way.strings { @ringing.has(string) }
 }
 
 spec fn Search.kept_by(self, route: Route) -> Int {
@@ -104,7 +122,7 @@ spec fn Search.has_no_pedal_to_spare(self, route: Route) -> Bool {
 }
 
 fn Search.works(self, fret: Fret, down: Pedals) -> Bool {
-  Route { fret, down, strings: @ringing }.reaches(@chord, @copedent)
+  @permits(down) and Route { fret, down, strings: @ringing }.reaches(@chord, @copedent)
 }
 
 // Returns the routes to a fret that keep every string, apart from those with pedals to spare.
@@ -112,6 +130,8 @@ fn Search.whole_routes_at(self, fret: Fret) -> List<Route> {
   claim every route in result {
     route.fret == fret and route.strings == @ringing and route.reaches(@chord, @copedent)
   }
+
+  claim every route in result { @permits(route.down) }
 
   claim every down: Pedals {
     if @works(fret, down) {
@@ -175,17 +195,21 @@ fn Search.muted_routes_at(self, fret: Fret) -> List<Route> {
 
   claim every down: Pedals {
     route = @muting_what_clashes(fret, down)
-    if route.reaches(@chord, @copedent) { result.has(route) }
+    if @permits(down) and route.reaches(@chord, @copedent) { result.has(route) }
   }
 
   var found = List<Route>()
   for bits in 0..combination_count {
     invariant every tried: Pedals {
       earlier = @muting_what_clashes(fret, tried)
-      if tried.bits < bits and earlier.reaches(@chord, @copedent) { found.has(earlier) }
+      if tried.bits < bits and @permits(tried) and earlier.reaches(@chord, @copedent) {
+        found.has(earlier)
+      }
     }
 
-    route = @muting_what_clashes(fret, Pedals { bits: u8(bits) })
+    down = Pedals { bits: u8(bits) }
+    if not @permits(down) { continue }
+    route = @muting_what_clashes(fret, down)
     if route.reaches(@chord, @copedent) { found.push(route) }
   }
 
@@ -218,6 +242,7 @@ pub fn ranked(routes: [Route], bar: BarPosition, down: Pedals) -> List<Route> {
 // Nobody who takes the first suggestion slides farther than they had to, to keep every string.
 pub proof fn the_first_suggestion_is_the_nearest(search: Search, guitar: Steel, way: Route) {
   require way.strings == search.ringing and way.reaches(search.chord, search.copedent)
+  require way.down.can_be_held() or not search.is_for_one_player
 
   spec listed = ranked(search.routes(), guitar.bar, guitar.down)
   claim listed.first() is some(first) and first.travel(guitar.bar) <= way.travel(guitar.bar)

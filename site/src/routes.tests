@@ -66,6 +66,15 @@ test "a route uses another pedal to keep a string from being muted" {
     == [Route { fret: 3, down: Pedals([:a, :b, :d]), strings: [3, 4, 5, 6, 8, 9, 10] }]
 }
 
+// At fret 4, strings 5, 6 and 8 are E♭, C and A♭. String 5 only gets up to G with both A and C.
+test "one player mutes a string where keeping them all takes pedals that can't be held" {
+  anyone = Search { copedent: e9, ringing: [5, 6, 8], chord: Chord { root: 0, quality: :fifth } }
+  expect anyone.routes().map(summary) == ["4ACE", "16ACE"]
+  found = Search { ..anyone, is_for_one_player: true }.routes()
+  expect found.filter(route => route.fret == 4)
+    == [Route { fret: 4, down: Pedals([:e]), strings: [6, 8] }]
+}
+
 // This works out a triad its own way, so that it shares no mistake with chords.stet.
 fn is_triad(copedent: Copedent, route: Route, root: PitchClass, third: Int) -> Bool {
   var tones = Set<Int>()

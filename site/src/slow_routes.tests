@@ -5,7 +5,7 @@ import ./copedent { Copedent, StringNumber, all_strings }
 import ./necks { Neck }
 import ./pedals { Pedals }
 import ./routes { Route, Search }
-import ./slow_song { any_chord, any_table }
+import ./slow_song { any_chord, any_table, is_holdable }
 import ./steel { Fret }
 
 // Returns the way on all the strings that fit the chord here, if those are enough to make it.
@@ -30,7 +30,9 @@ fn expected_routes(search: Search) -> List<Route> {
   for fret in 0..=24 {
     var ways = List<Route>()
     for bits in 0..256 {
-      if way_at(search, fret, Pedals { bits: u8(bits) }) is some(way) { ways.push(way) }
+      down = Pedals { bits: u8(bits) }
+      if search.is_for_one_player and not is_holdable(down) { continue }
+      if way_at(search, fret, down) is some(way) { ways.push(way) }
     }
 
     keeping = ways.filter(way => way.strings == search.ringing)
@@ -53,6 +55,6 @@ fn any_search(edit rng: random.Rng) -> Search {
 test "the search finds just what the model does, in the same order" {
   set_time_limit(120s)
   var rng = random.new(each(0..100))
-  search = any_search(edit rng)
+  search = Search { ..any_search(edit rng), is_for_one_player: each(false, true) }
   expect search.routes() == expected_routes(search)
 }

@@ -9,7 +9,7 @@ import ./steel { Fret }
 import ./string_sets { StringSet }
 import ./voicings { Voicing }
 
-fn is_holdable(down: Pedals) -> Bool {
+pub fn is_holdable(down: Pedals) -> Bool {
   letters = down.list().map(pedal => pedal.letter).join("")
   ["AC", "DG", "EF", "EV", "FV"].all(pair => not (letters.has(pair[0]) and letters.has(pair[1])))
 }
