@@ -25,7 +25,8 @@ claim never uses Steel.pick except [
   recital.hear,
 ]
 
-// Nothing is saved but an edit or a choice of neck or grip, so loading the page overwrites nothing.
+// Nothing is saved but an edit, a choice of neck or grip, or a flip of One player, so loading the
+// page overwrites nothing.
 claim never uses Storage.set except [
   setup.set_pull,
   setup.tune,
@@ -33,6 +34,7 @@ claim never uses Storage.set except [
   setup.choose_neck,
   songbook.set_text,
   songbook.choose_grip,
+  finder.toggle_one_player,
 ]
 
 // A finger counts as a press only when it lifts, so that's when it can start the sound.

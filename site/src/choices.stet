@@ -8,7 +8,13 @@ import ./recital
 import ./routes { Route }
 import ./taps { Taps }
 
-pub type Choice = root(PitchClass) | quality(Quality) | route(Route) | list_length | column(Int)
+pub type Choice =
+  | root(PitchClass)
+  | quality(Quality)
+  | route(Route)
+  | list_length
+  | one_player
+  | column(Int)
 
 var fingers = Taps<Choice>()
 
@@ -24,6 +30,7 @@ fn act_on(choice: Choice) {
     :quality(quality) => finder.ask_for(Chord { ..finder.wanted, quality })
     :route(route) => finder.follow(route)
     :list_length => finder.toggle_list_length()
+    :one_player => finder.toggle_one_player()
     :column(index) => recital.hear(index)
   }
 }
@@ -73,4 +80,18 @@ pub view ChoiceButton(choice: Choice, children: view(), ...button) {
   <button ... on.pointerdown={@fingers.start(event, choice)} on.click={click(event)}>
     children()
   </button>
+}
+
+// A tap has already flipped this as the finger lifted, so its click mustn't flip it back.
+pub view ChoiceSwitch(choice: Choice, is_on: Bool, children: view(), ...label) {
+  <label ... on.pointerdown={@fingers.start(event, choice)}>
+    <input
+      type="checkbox"
+      role="switch"
+      checked={is_on}
+      on.click={if event.click_count > 0 and @is_click_spent { event.prevent_default() }}
+      on.change={act_on(choice)}
+    />
+    children()
+  </label>
 }

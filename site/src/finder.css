@@ -6,6 +6,9 @@ h2 em { color: var(--lamp) }
 .kinds :global(button) { font-size: 0.76rem }
 .choices :global([aria-pressed="true"]) { background: var(--lamp); color: var(--ink); font-weight: 700 }
 
+/* The padding makes it as tall as a button for a finger. */
+.one-player { align-self: start; margin: -6px 0; padding: 6px 0; user-select: none }
+
 .summary { margin: 0; color: var(--muted-foreground); font-size: 0.85rem; line-height: 1.35 }
 
 .summary.alone {
@@ -48,6 +51,6 @@ li { margin: 0 }
 
 /* Above the song, it's one height for up to five suggestions, so the tab doesn't jump as it's heard. */
 @media (width < 1080px) {
-  .finder { min-height: 43rem }
+  .finder { min-height: 45rem }
   .finder:not(:has(li:nth-child(6))) { contain: size }
 }

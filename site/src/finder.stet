@@ -1,5 +1,6 @@
 // Asks which chord comes next, and lists the ways to get there.
-import ./choices { ChoiceButton, ChoicePanel }
+import storage
+import ./choices { ChoiceButton, ChoicePanel, ChoiceSwitch }
 import ./chords { Chord, Quality }
 import ./directions
 import ./notes { pitch_classes }
@@ -7,15 +8,25 @@ import ./player
 import ./readout
 import ./routes { Route, Search }
 import ./setup
+import ./steel { Steel }
 
 const short_list_size = 5
 
 pub var wanted = Chord { root: 0, quality: :major }
 var shows_all = false
 
+live one_player = storage.slot("one_player", false)
+
+live search = Search {
+  copedent: setup.copedent,
+  ringing: player.ringing,
+  chord: @wanted,
+  is_for_one_player: @one_player.value,
+}
+
 // The search doesn't depend on the bar or the pedals, so playing only has to rank its results
 // again.
-live found = Search { copedent: setup.copedent, ringing: player.ringing, chord: @wanted }.routes()
+live found = @search.routes()
 live ranked = routes.ranked(@found, player.bar, player.down)
 
 pub live listed: List<Route> = if @shows_all {
@@ -27,14 +38,15 @@ pub live listed: List<Route> = if @shows_all {
 live summary = {
   (symbol, needed) = (@wanted.symbol(), @wanted.quality.needs.size)
   strings = directions.string_list(player.ringing)
+  for_whom = if @one_player.value { " for one player" } else { "" }
   if player.ringing.is_empty() {
     "Pick some strings. While they ring, the ways to melt them into {symbol} will show here."
   } else if player.ringing.size < needed {
     "{symbol} needs {needed} strings ringing. Pick {needed - player.ringing.size} more."
   } else if @found.is_empty() {
-    "No fret or pedal turns {strings} into {symbol}. Try another grip, or change what a pedal pulls."
+    "No fret or pedal turns {strings} into {symbol}{for_whom}. Try another grip, or change what a pedal pulls."
   } else if @found.any(route => route.strings != player.ringing) {
-    "These strings can't all fit {symbol}, so each way mutes some. Least bar movement first."
+    "These strings can't all fit {symbol}{for_whom}, so each way mutes some. Least bar movement first."
   } else {
     "To {symbol} on {strings}, least bar movement first. Choose one to hear it."
   }
@@ -51,16 +63,32 @@ pub fn ask_for(chord: Chord) {
 }
 
 pub fn follow(route: Route) {
+  // One player may have come on since a finger landed on this route.
+  if not @search.permits(route.down) { return }
   player.follow(up_to_date(route))
   readout.forget_song()
 }
 
 pub fn toggle_list_length() { @shows_all = not @shows_all }
 
+pub fn toggle_one_player() {
+  // Flipping the switch never touches the strings, the pedals or the bar.
+  claim never uses Steel.pick
+  claim never uses Steel.mute
+  claim never uses Steel.mute_all_but
+  claim never uses Steel.set_pedals
+  claim never uses Steel.move_bar
+
+  @one_player.set(not @one_player.value)
+}
+
 pub view Finder() {
   <ChoicePanel class="panel finder" aria-label="Find the next chord" tabindex="-1">
     <h2>"Melt into " <em>{@wanted.words()}</em></h2>
     <ChordChooser/>
+    <ChoiceSwitch class="one-player" choice={:one_player} is_on={@one_player.value}>
+      "One player"
+    </ChoiceSwitch>
     <p class="summary" class.alone={@found.is_empty()}>{@summary}</p>
     <ol>
       for i, route in @listed key "{route.fret} {route.down.bits}" {
