@@ -52,6 +52,16 @@ async function tryStoppingAScroll() {
   await expectSoon("the next tap to follow one", areDown("AB"));
 }
 
+// The page usually cancels a tap's click as the touch ends, so this keeps that event from it.
+async function tryTapsOnTheSwitchWithTheirClicks() {
+  const letTheClickCome = `addEventListener("touchend", (event) => event.stopPropagation(), { once: true, capture: true })`;
+  for (const [part, isOn] of [[".one-player input", true], [".one-player", false]]) {
+    await tap(await run(`(${reveal})("${part}")`), now(), letTheClickCome);
+    const isShown = `document.querySelector(".one-player input").checked === ${isOn}`;
+    await expectSoon(`one flip from ${part}`, `${isShown} && localStorage.one_player === "${isOn}"`);
+  }
+}
+
 await withPage(async () => {
   await send("Emulation.setDeviceMetricsOverride", { width: 390, height: 600, deviceScaleFactor: 1, mobile: true });
   await send("Emulation.setTouchEmulationEnabled", { enabled: true });
@@ -60,4 +70,5 @@ await withPage(async () => {
   await expectSoon("five suggestions", lists(5));
   await tryADoubleTapThatShortensTheList();
   await tryStoppingAScroll();
+  await tryTapsOnTheSwitchWithTheirClicks();
 });

@@ -202,3 +202,49 @@ test "a finger that has the bar moves it by the least amount" {
   tab.finger_move("Bar", along(tab, 3) + 2.0, 50.0)
   expect position(tab).starts_with("Fret 3 +")
 }
+
+fn listing(tab: BrowserTab) -> Text { tab.texts(css(".finder > button")).join("") }
+
+test "a tap on One player or its words flips it once, and the other finger keeps what it holds" {
+  set_time_limit(120s)
+  (target, x) = each((Text("One player"), 10.0), (css(".one-player"), 70.0))
+  is_pedal_held = each(false, true)
+  tab = open_with_high_grip()
+  if is_pedal_held { tab.finger_down("Pedal B", 40.0, 40.0) }
+  for is_on in [true, false] {
+    tab.finger_down(target, x, 10.0, finger: 2)
+    tab.finger_up(finger: 2)
+    wait(600ms)
+    expect tab.is_checked("One player") == is_on
+    expect listing(tab) == if is_on { "Show all 8" } else { "Show all 16" }
+    expect pedals_down(tab) == if is_pedal_held { "B" } else { "" }
+  }
+}
+
+test "a swipe or an interrupted touch leaves One player, and a key still flips it after a tap" {
+  set_time_limit(120s)
+  tab = open_with_high_grip()
+  label = css(".one-player")
+  tab.finger_down(label, 10.0, 15.0)
+  tab.finger_move(label, 70.0, 15.0)
+  tab.finger_up()
+  tab.finger_down(label, 10.0, 15.0)
+  tab.cancel_touch()
+  expect not tab.is_checked("One player") and listing(tab) == "Show all 16"
+  tap_with(tab, label, finger: 1)
+  expect tab.is_checked("One player")
+  tab.press_in("One player", "space")
+  expect not tab.is_checked("One player") and listing(tab) == "Show all 16"
+}
+
+test "if One player comes on during a tap, the suggestion is followed only if it can be held" {
+  set_time_limit(120s)
+  (place, expected) =
+    each(("Fret 4 · A+E+V", ("Fret 3", "")), ("Fret 8 · no pedals", ("Fret 8", "")))
+  tab = open_with_high_grip()
+  tab.finger_down(suggestion(place), 20.0, 15.0)
+  tap_with(tab, css(".one-player"), finger: 2)
+  tab.finger_up()
+  wait(1s)
+  expect tab.is_checked("One player") and (position(tab), pedals_down(tab)) == expected
+}
