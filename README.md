@@ -69,8 +69,8 @@ needs an https address or localhost.
   raises every string alike.
 - **The table.** Editing a pull or tuning a string changes nothing else in it.
 - **Saving.** Nothing writes to the browser's storage but an edit to a table or the song, **Back to
-  standard** with its Undo, and a choice of neck or of the song's grip. That loading the page does none
-  of those is only tested.
+  standard** with its Undo, a choice of neck or of the song's grip, and a flip of **One player**. That
+  loading the page does none of those is only tested.
 - **Ringing.** Only a pick starts a string or strikes it again. A pick or a mute leaves the other
   strings alone, and setting the bar or the pedals stops none. A pick gives a string 15 seconds to
   count down. Nothing on the page picks but the keyboard, the strings' ends, the row of grips, the tune
@@ -85,6 +85,8 @@ needs an https address or localhost.
   make a chord, it gets every name that it has and no other, led by the one that was asked for if
   that's among them.
 - **Suggestions.**
+  - When the search is for one player, one player can hold the pedals of each, and the lines below
+    count only the ways that one player can hold. Otherwise they count every way.
   - Each uses only strings that the search was told are ringing. A guitar with that fret, those
     pedals and those strings gets the name of the chord that was asked for.
   - Every fret and combination of pedals that reaches the chord on all those strings is found, unless
@@ -94,6 +96,7 @@ needs an https address or localhost.
   - None is listed twice, or has a pedal that it could do without.
   - Ranking puts the least bar movement first, then the fewest pedal changes, and drops nothing. No
     way that keeps every string is nearer than the first.
+  - The code that flips **One player** picks and mutes nothing, and sets neither the pedals nor the bar.
 - **A song's plan,** from the chords and pins that were read, on any grip:
   - Each column's fret, pedals and strings make its chord, on its pin if it has one. One player can
     hold the pedals, and none can be let up without losing the chord on those strings.
@@ -115,6 +118,12 @@ rule out a panic.
   against a chord book written by hand. How each chord's notes are spelled, against its formula.
 - That the page gives the rules the ringing strings and the current table, and shows their answers,
   directions and pins rightly. player.tests plays random sessions against a plain model.
+- That the search is for one player just while the switch is on, and that the list, its count and the
+  marks follow. That the switch is saved, and that a slide, the tune and the song go on through a flip.
+  These are in one_player.tests.
+- That with the switch off the suggestions are exactly those from before it was added, down to which
+  of two equal ways is offered. slow_routes.tests compares both settings with a model that tries
+  everything, and the search matched that model before the switch came.
 - That the page's timers fade the strings on time, and take the bar along the whole of a slide. That
   a slide is smooth, and never turns back.
 - Which letter a key stands for, and that it does just what it's read as. That a pedal lifts with its
@@ -145,9 +154,11 @@ uses its standard table.
 - A way that mutes is offered only when none keeps every string. There's then one for each fret that
   can make the chord, with the fewest strings muted. With **One player** on, only the ways that one
   player can hold count, so it may offer ways that mute where the switch off would keep every string.
+  The page then says "for one player", as it does when there's no way at all.
 - Ties in bar movement go to the fewest pedal changes.
-- The bar, strings, pedals, the row of grips, the tab's columns and the buttons under **Melt into** take
-  several fingers at once. The others need an ordinary tap with no other finger down.
+- The bar, strings, pedals, the row of grips, the tab's columns, and the buttons and the switch under
+  **Melt into** take several fingers at once. The others need an ordinary tap with no other finger
+  down.
 - Under **Melt into**, a finger chooses as it lifts, and chooses what it landed on, even if the list
   has changed since. In the tab it chooses the column in that place, as the plan has it by then.
   One that strays over 15 pixels is a swipe, and chooses nothing. Nor does a touch
