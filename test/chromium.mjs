@@ -15,9 +15,12 @@ const server = createServer(async (request, response) => {
 }).listen(0, "127.0.0.1");
 
 const profile = await mkdtemp(join(tmpdir(), "porch-"));
+
+// A scroll that a key starts has to be over at once, or it moves what the next click is aimed at.
+const flags = ["--headless", "--no-sandbox", "--mute-audio", "--disable-smooth-scrolling"];
 const browser = spawn(
   process.env.CHROME_PATH ?? "chromium",
-  ["--headless", "--no-sandbox", "--mute-audio", "--remote-debugging-pipe", `--user-data-dir=${profile}`],
+  [...flags, "--remote-debugging-pipe", `--user-data-dir=${profile}`],
   { stdio: ["ignore", "ignore", "ignore", "pipe", "pipe"], timeout: 55_000 },
 );
 const closed = once(browser, "exit").finally(() => server.close());
