@@ -68,56 +68,60 @@ needs an https address or localhost.
   the others alone, and releasing it puts them back. Pulls on one string add together, and the bar
   raises every string alike.
 - **The table.** Editing a pull or tuning a string changes nothing else in it.
-- **Saving.** Nothing writes to the browser's storage but an edit to a table or the song, **Back to
-  standard** with its Undo, a choice of neck or of the song's grip, and a flip of **One player**. That
-  loading the page does none of those is only tested.
+- **Saving.** Your tables, song and settings are written only by an edit to a table or the song, **Back
+  to standard** with its Undo, a choice of neck or of the song's grip, and a flip of **One player**.
+  That loading the page does none of those is only tested. Stet also stores a note of its own, of the
+  page's newest build.
 - **Ringing.** Only a pick starts a string or strikes it again. A pick or a mute leaves the other
   strings alone, and setting the bar or the pedals stops none. A pick gives a string 15 seconds to
   count down. Nothing on the page picks but the keyboard, the strings' ends, the row of grips, the tune
   and the song's columns, so a suggestion never does. The only keys that are read as picks are a
   string's own digit, without Shift, and a grip's letter.
-- **Taps.** A finger's lift is read as choosing only what was recorded when that finger landed, and
-  the record goes with the lift, so it can't choose twice. That a tap does choose is only tested.
-- **Slides.** A slide's path never overshoots, and ends exactly on its fret.
-- **Sound.** The synthesizer's cues have each string's pitch, its count of picks and how far it has
-  faded, and are silent for just the strings that have stopped.
-- **Names.** The notes that are named are those of the ringing strings, at the nearest fret. If they
-  make a chord, it gets every name that it has and no other, led by the one that was asked for if
-  that's among them.
+- **Taps.** As a finger lifts, it can choose only what the page noted under it as it landed, and only
+  once. That a tap does choose, and that the click after it doesn't choose again, is only tested.
+- **Slides.** A slide's path never overshoots, and ends exactly on its fret. Nothing is proved about how
+  long it takes.
+- **Sound.** The synthesizer is told each string's pitch and each new pick, and to silence just the
+  strings that have stopped. That a string grows quieter as it rings is only tested.
+- **Names.** The page names the notes of the ringing strings, at the nearest fret. It finds every chord
+  that they make and no other, and leads with the one that you or the song asked for if it's among them.
+- **One player.** While it's on, one player can hold the pedals of every suggestion, and the rules for
+  suggestions count only the ways that one player can hold. While it's off, they count every way. The
+  code that flips it picks and mutes nothing, and sets neither the pedals nor the bar.
 - **Suggestions.**
-  - When the search is for one player, one player can hold the pedals of each, and the lines below
-    count only the ways that one player can hold. Otherwise they count every way.
-  - Each uses only strings that the search was told are ringing. A guitar with that fret, those
-    pedals and those strings gets the name of the chord that was asked for.
-  - Every fret and combination of pedals that reaches the chord on all those strings is found, unless
-    it only adds pedals to one that's found at the same fret.
+  - Each uses only ringing strings, and its fret and pedals make the chord that you asked for on them.
+    The page would give them that chord's name.
+  - Every fret and combination of pedals that makes the chord on all the ringing strings is found,
+    unless it only adds pedals to one that's found at the same fret.
   - None mutes a string if there's any way to keep them all. If there's no such way, each fret that
-    can make the chord has one, which mutes as few strings as possible.
+    can make the chord has a suggestion, which mutes as few strings as that fret allows.
   - None is listed twice, or has a pedal that it could do without.
   - Ranking puts the least bar movement first, then the fewest pedal changes, and drops nothing. No
     way that keeps every string is nearer than the first.
-  - The code that flips **One player** picks and mutes nothing, and sets neither the pedals nor the bar.
-- **A song's plan,** from the chords and pins that were read, on any grip:
+- **A song's plan,** for the chords, pins and grip that the planner is given:
   - Each column's fret, pedals and strings make its chord, on its pin if it has one. One player can
     hold the pedals, and none can be let up without losing the chord on those strings.
   - No way that one player can hold adds and drops fewer of the grip's strings, counting only the
-    pinned fret if there is one. A column is a rest just when there's no such way at all.
+    pinned fret if there is one. A column is a rest just when one player can't make its chord on any
+    strings, or can't at its pin.
   - No other plan within those rules moves the bar less. None that ties has fewer presses and
-    releases, and none that ties on both starts on a lower fret. The total is the plan's own.
-  - The pedals that are chosen for a string's mark are just those that are down and pull it, and
-    they alone give it the same note. Writing the mark out is only tested.
+    releases, and none that ties on both starts on a lower fret. The total bar movement is that plan's.
+  - A string's mark in the tab has just the pedals that are down and pull that string. Writing the mark
+    out is only tested.
 
-**Where the proofs stop.** They're about the rules' values, and not about what the page draws or the
-speakers play. They take the table of each chord's tones as given. Those about who may pick or save,
-and about what choosing a suggestion calls, rely on Stet's experimental model of a page. Most don't
-rule out a panic.
+**Where the proofs stop.** They cover what the rules work out from what they're given. That they're
+given the right strings, table, grip and setting of **One player** is only tested, and so is all that
+the page draws, writes or plays from their answers. They take the notes of each kind of chord as given.
+Those about what may pick or save, and what flipping **One player** may do, rely on Stet's experimental
+model of a page. Most don't rule out a panic.
 
 **Only tested:**
 
 - Which notes make each kind of chord, and the order of its other names, for all 4,096 sets of notes
-  against a chord book written by hand. How each chord's notes are spelled, against its formula.
+  against a chord book written by hand. How a chord's name is written, and how its notes are spelled.
 - That the page gives the rules the ringing strings and the current table, and shows their answers,
-  directions and pins rightly. player.tests plays random sessions against a plain model.
+  directions and marks rightly. player.tests plays random sessions against a plain model. That choosing
+  a suggestion goes where it says, in finder.tests.
 - That the search is for one player just while the switch is on, and that the list, its count and the
   marks follow. That the switch is saved, and that a slide, the tune and the song go on through a flip.
   These are in one_player.tests.
