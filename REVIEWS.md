@@ -1,5 +1,67 @@
 # Reviews
 
+## 2027-01-08, of 7b03131
+
+A second look, where the review below didn't go: the sound, the network, the focus and display
+settings. Five bugs, all outside the proved rules. I saw no panic, and didn't retry that review's bugs.
+
+### What I tried
+
+All of it was on the built page, in headless Chromium on Linux, with emulated touch. I measured the
+sound that goes to the speakers, and didn't hear it.
+
+- **Pitch:** every string of both necks, with random frets and pedals, at 16, 48 and 96 kHz. All were
+  within a cent. Also the bar between frets, with its ranking, pulls of eight octaves each way, and
+  two strings on one note.
+- **Time:** both tunes to their end and on to silence, a song in a hidden tab, and a sound script that
+  comes late or fails.
+- **Input:** the keys with the focus on each control, or lost from one. Strums, a click on each fret,
+  long presses, and 2,677 random actions. In the song's box, the caret, undo, redo and an input method.
+- Forced colors, and edits with storage full, which give a notice.
+
+### Bugs, worst first
+
+1. **If the network drops at the first press, there's no sound until a reload.**
+   - **Input:** load the page with an empty cache. Have the server drop its connections, so that the
+     request for `assets/audio-….js` fails, and press `Q`. Bring the server back, and play on.
+   - **Right answer:** sound at a later press, or at least a message that says to reload. The browser
+     and the address both meet README.md's needs, and the page had finished loading.
+   - **What it did:** it said "This browser couldn't start the sound, which needs Web Audio and an https
+     address", and stayed silent for keys, grips and the tune, in 3 runs of 3. Once that's dismissed,
+     nothing says why it's silent. A reload brings the sound back.
+2. **Two strings on one note sometimes cancel, and sound an octave too high.**
+   - **Input:** on the standard E9 neck at fret 3, pick strings 1 and 4, and hold `C`, which brings
+     string 4 up to string 1's A. Let it go and repeat, since it depends on the timing.
+   - **Right answer:** A at 440 Hz every time. SPEC.md has a pedal move its string by exactly what's
+     listed, and leave the others alone. On string 1 by itself, 440 Hz is 8 dB louder than 880 Hz.
+   - **What it did:** in 7 tries of 85, 440 Hz was 9 to 27 dB *quieter* than 880 Hz, and the third
+     harmonic fell too. At worst it was 29 dB under one string alone, which leaves the A an octave up.
+     It stays so while the pedal is held, even when both strings are picked again.
+3. **Typing `+2` in the table saves +12.**
+   - **Input:** on the standard E9 neck, open the list for pedal A on string 4, type `+2`, and press
+     Enter. This is the list that's drawn in the page. It's the same with the list focused and closed,
+     without the Enter.
+   - **Right answer:** +2, which is in the list. Or else no change, since README.md says that the keys
+     play as usual there.
+   - **What it did:** it picked string 2, and set and saved a pull of +12.
+4. **After a finger chooses a column or a suggestion, the keys still type into the song.**
+   - **Input:** on a touch screen with a keyboard, pick the high grip and tap the song's box. Tap the
+     tab's first column, or a suggestion, and then press `A` for the pedal.
+   - **Right answer:** pedal A goes down. A mouse click on the same button takes the focus out of the
+     box, and so does a tap on a grip or the fretboard.
+   - **What it did:** the focus stayed in the box, and the song was saved as `G Em C D7 Ga`.
+5. **With forced colors, as in Windows' contrast themes, the bar can't be seen.**
+   - **Input:** emulate `forced-colors: active`, as DevTools does, and pick the high grip.
+   - **Right answer:** a bar to drag, and frets to aim for, since SPEC.md has the fan slide by pointer.
+   - **What it did:** the bar, the frets and all ten strings were gone, leaving the inlays and numbers
+     on a blank neck. Only a bolder fret number and the readout show where the bar is.
+
+### For the owner to decide
+
+- **Should the arrows go back to the bar after a click on Volume?** Click that slider and press `←` five
+  times. The volume goes from 50 to 45, and the bar stays put. It looks deliberate, but README.md says
+  that the page "can be played wherever the focus is, except in the song's box".
+
 ## 2027-01-08, of b9d59c4
 
 Two small bugs, both outside the proved rules. I found no wrong suggestion, tab or pedal, no panic,
