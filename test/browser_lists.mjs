@@ -3,9 +3,7 @@
 // one lifts the pedals that keys are holding. A page test can't open such a list.
 import assert from "node:assert";
 import { setTimeout as sleep } from "node:timers/promises";
-import { areDown, expectSoon, key, send, withPage } from "./chromium.mjs";
-
-const run = async (expression) => (await send("Runtime.evaluate", { expression, returnByValue: true })).result.value;
+import { areDown, expectSoon, key, run, send, withPage } from "./chromium.mjs";
 
 // These two run in the page.
 function leaveListsToTheBrowser() {

@@ -42,6 +42,8 @@ export function send(method, params) {
   });
 }
 
+export const run = async (expression) => (await send("Runtime.evaluate", { expression, returnByValue: true })).result.value;
+
 export const key = (type, key, code) => send("Input.dispatchKeyEvent", { type, key, code, text: key });
 
 // Returns an expression for the page, which is true if just these pedals are down.

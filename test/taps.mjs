@@ -2,9 +2,7 @@
 // A tap on the finder never falls through to something else, and a touch that only stops the page
 // from scrolling chooses nothing. A page test can't see stray clicks, or keep a page scrolling.
 import { setTimeout as sleep } from "node:timers/promises";
-import { areDown, expectSoon, key, send, withPage } from "./chromium.mjs";
-
-const run = async (expression) => (await send("Runtime.evaluate", { expression, returnByValue: true })).result.value;
+import { areDown, expectSoon, key, run, send, withPage } from "./chromium.mjs";
 
 // This runs in the page.
 function reveal(selector) {
