@@ -1,4 +1,5 @@
 // The table of what each pedal pulls, which can be edited while the strings ring.
+import browser
 import fields
 import extra/data_table
 import ./copedent {
@@ -20,6 +21,12 @@ fn columns() -> List<data_table.Column> {
   )
 }
 
+// A list would jump to the option that starts with a typed character. Space and Enter type nothing
+// there: they open a list, and choose from it.
+fn ignore_typing(event: KeyboardEvent) {
+  if event.key is not " " | "Enter" { event.prevent_default() }
+}
+
 pub view PullTable() {
   live table = data_table.table(
     all_strings.map(string => StringRow { string }),
@@ -27,7 +34,7 @@ pub view PullTable() {
     columns(),
   )
 
-  <section class="panel workbench">
+  <section class="panel workbench" on.mount={element.on_keypress(key => ignore_typing(key))}>
     <header class="row">
       <hgroup>
         <h2>"What each pedal pulls"</h2>
