@@ -1,7 +1,7 @@
 // The finder's buttons take a tap, whatever the other fingers are doing.
 import test_tabs { BrowserTab, css, open_blank_tab, wait }
 import ./amplifier { Speakers }
-import ./reading { chord, pedals_down, position, press_each, ringing_notes }
+import ./reading { chord, pedals_down, position, press_each, ringing_notes, song_column }
 import ./silence { NoSpeakers }
 
 with test_tabs, Speakers = NoSpeakers {}
@@ -247,4 +247,32 @@ test "if One player comes on during a tap, the suggestion is followed only if it
   tab.finger_up()
   wait(1s)
   expect tab.is_checked("One player") and (position(tab), pedals_down(tab)) == expected
+}
+
+const first_song = "G Em C D7 G"
+
+fn open_with_the_box_tapped(width: Int = 1280) -> BrowserTab {
+  tab = open_with_high_grip(width)
+  tab.tap("Chords")
+  expect tab.is_focused("Chords")
+  tab
+}
+
+test "after a tap on the song's box and then on a column, a pedal's key plays the guitar" {
+  tab = open_with_the_box_tapped()
+  tab.tap(song_column(1))
+  tab.key_down("a")
+  expect (pedals_down(tab), chord(tab), tab.value("Chords")) == ("A", "Em", first_song)
+}
+
+test "a swipe from the tab chooses nothing, and leaves the keys in the song's box" {
+  tab = open_with_the_box_tapped(390)
+  tab.finger_down(song_column(2), 20.0, 15.0)
+  before = tab.bounding_box("Chords").y
+  tab.finger_move(song_column(2), 20.0, -100.0)
+  tab.finger_up()
+  wait(1s)
+  expect tab.bounding_box("Chords").y < before - 50.0
+  tab.press("a")
+  expect (pedals_down(tab), chord(tab), tab.value("Chords")) == ("", "G", "{first_song}a")
 }
