@@ -78,6 +78,26 @@ test "a pedal that a key is holding still lifts once the box has the focus" {
   expect pedals_down(tab) == ""
 }
 
+test "a key that played never types in the box as it repeats, and one that's pressed there does" {
+  tab = open_tab("/")
+  var song = "G Em C D7 G"
+  for letter in "1234567890abcdefgvqwzsx".chars {
+    key = "{letter}"
+    tab.focus("Bar")
+    tab.key_down(key)
+    tab.focus("Chords")
+    tab.key_repeat(key)
+    tab.key_up(key)
+    expect tab.value("Chords") == song
+
+    tab.key_down(key)
+    tab.key_repeat(key)
+    tab.key_up(key)
+    song += key.repeat(2)
+    expect tab.value("Chords") == song
+  }
+}
+
 test "F8 still reaches Undo from the box" {
   tab = open_tab("/")
   tab.type("Pedal A on string 5", "·")

@@ -276,3 +276,27 @@ test "a swipe from the tab chooses nothing, and leaves the keys in the song's bo
   tab.press("a")
   expect (pedals_down(tab), chord(tab), tab.value("Chords")) == ("", "G", "{first_song}a")
 }
+
+test "a tap that chooses gives the keys back, from the box or Volume, and a held pedal stays" {
+  set_time_limit(120s)
+  (field, is_pedal_held) = each(("Chords", false), ("Chords", true), ("Volume", false))
+  tab = open_with_high_grip()
+  if is_pedal_held { put_down(:on_pedal, tab) }
+
+  // These choose a route, which sets the pedals.
+  routes = [suggestion("Fret 8 · no pedals"), song_column(1)]
+  others: List<Text> = ["Root C", "major", css(".finder > button"), css(".one-player")]
+  for target in others + routes {
+    tab.focus(field)
+    tap_with(tab, target, finger: 2)
+    wait(1s)
+    held = if is_pedal_held and not routes.has(target) { "G" } else { "" }
+    before = position(tab)
+    tab.key_down("a")
+    tab.press("right")
+    expect (pedals_down(tab), tab.value("Chords")) == ("A{held}", first_song)
+    expect position(tab) != before and tab.value("Volume") == "80"
+    tab.key_up("a")
+    tab.press("left")
+  }
+}
