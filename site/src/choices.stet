@@ -39,7 +39,11 @@ fn act_on(choice: Choice) {
 pub fn pointer_up(event: PointerEvent) {
   lift = @fingers.lift(event)
   @is_click_spent = lift != :no_tap
-  if lift is :tap(choice) { act_on(choice) }
+  :tap(choice) = lift else return
+
+  // A click would have taken the focus, which may be in a field that keeps the guitar's keys.
+  if document.active_element is some(focused) { focused.blur() }
+  act_on(choice)
 }
 
 pub fn touch_end(event: BasicEvent) {

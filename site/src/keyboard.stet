@@ -18,6 +18,9 @@ type Command =
 // its key's place on the keyboard, since what a key types can change before it's let go.
 var held = Map<Pedal, Text>()
 
+// These are the places of the keys whose latest press played the guitar.
+var played = Set<Text>()
+
 // A key that types no English letter, as on a Russian keyboard, goes by its place instead.
 fn letter_of(event: KeyEvent) -> Text {
   typed = event.key.upper_ascii()
@@ -57,6 +60,7 @@ pub fn key_down(event: KeyEvent) {
   command = command_for(event) else return
   event.prevent_default()
   if event.repeat and command is not :step_bar(_) { return }
+  @played.add(event.code)
 
   match command {
     :pick(string) => player.pick([string])
@@ -69,6 +73,15 @@ pub fn key_down(event: KeyEvent) {
       player.press(pedal)
     }
   }
+}
+
+// Keys stop at a box, so they don't play the guitar. Command goes on, to lift the pedals that keys
+// hold. A key that has played may still be down as the box takes the focus, and mustn't type there.
+pub fn key_down_in_box(event: KeyEvent) {
+  if event.meta { return }
+  event.stop_propagation()
+  if not event.repeat { _ = @played.swap_remove(event.code) }
+  if @played.has(event.code) { event.prevent_default() }
 }
 
 pub fn key_up(event: KeyEvent) {

@@ -5,6 +5,7 @@ import ./choices { ChoiceButton, ChoicePanel }
 import ./copedent { all_strings }
 import ./directions
 import ./grips { Grip }
+import ./keyboard
 import ./recital
 import ./setup
 import ./songbook
@@ -70,8 +71,6 @@ view GripChoice() {
   </div>
 }
 
-// Keys stop here, so they don't play the guitar. Command goes on, to lift the pedals that keys
-// hold.
 view ChordBox() {
   <textarea
     aria-label="Chords"
@@ -82,7 +81,7 @@ view ChordBox() {
     autocorrect="off"
     value={songbook.text}
     on.input={songbook.set_text(value)}
-    on.keydown={if not event.meta { event.stop_propagation() }}
+    on.keydown={keyboard.key_down_in_box(event)}
   ></textarea>
   <small id="song-hint" class="muted">
     "Up to {chart.most_chords} chords, such as G, F#m, Bb7 or Bm7b5. C@8 pins a chord to a fret, from 0 to {steel.last_fret}."
