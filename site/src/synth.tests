@@ -130,3 +130,69 @@ test "picking a ringing string gives it the same attack as the first pick did" {
   guitar.pick(4)
   expect 0.95 * first < strength(listen(edit synth, guitar), 440.0) < 1.05 * first
 }
+
+// Each passage is what the synthesizer is told, and how many blocks it then plays.
+data Passage { guitar: Steel, copedent: Copedent = e9, blocks: Int }
+
+const blocks_a_second = 125
+
+// `dry` is the strings before the amplifier, whose reverb would blur a click or a pitch.
+data Recording { left: List<F64> = [], right: List<F64> = [], dry: List<F64> = [] }
+
+fn record(passages: [Passage], strings: [StringNumber] = all_strings) -> Recording {
+  var synth = Synth(rate), heard = Recording {}, block = List.filled(256, F32(0.0))
+  for passage in passages {
+    var guitar = copy passage.guitar
+    guitar.mute_all_but(strings)
+    synth.follow(Controls { cues: cues(guitar, passage.copedent), volume: 0.8, has_vibrato: false })
+    for _ in 0..passage.blocks {
+      synth.fill(edit block)
+      heard.dry.extend(synth.mix)
+      for i in 0..256 by 2 {
+        heard.left.push(F64(block[i]))
+        heard.right.push(F64(block[i + 1]))
+      }
+    }
+  }
+
+  heard
+}
+
+// Returns the strength and phase of a tone over the eighth of a second that ends at this sample.
+fn tone_before(end: Int, samples: [F64], hz: F64) -> (F64, F64) {
+  size = 2000
+  var across = 0.0, up = 0.0
+  for i in end - size..end {
+    tapered = samples[i] * (1.0 - (tau * F64(end - i) / F64(size)).cos())
+    across += tapered * (tau * hz * F64(i) / rate).cos()
+    up += tapered * (tau * hz * F64(i) / rate).sin()
+  }
+
+  (across.hypot(up) / F64(size), across.atan2(up))
+}
+
+// Returns how a tone ends, in decibels above the same tone in another recording, in the worse ear.
+fn decibels_above(heard: Recording, other: Recording, hz: F64) -> F64 {
+  end = heard.left.size
+  left = tone_before(end, heard.left, hz).0 / tone_before(end, other.left, hz).0
+  right = tone_before(end, heard.right, hz).0 / tone_before(end, other.right, hz).0
+  20.0 * min(left, right).log10()
+}
+
+test "a string that's bent onto another's note doesn't cancel it, however long the pause was" {
+  (other, pedal, hz) = each((StringNumber(1), Pedal.c, 440.0), (StringNumber(2), Pedal.e, 369.99))
+  var guitar = Steel(3)
+  for string in [other, 4] { guitar.pick(string) }
+  var passages: List<Passage> = [Passage { guitar, blocks: each(20..32) }]
+  guitar.set_pedals(Pedals([pedal]))
+
+  // The second time, both have been picked again.
+  for _ in 0..2 {
+    passages.push(Passage { guitar, blocks: blocks_a_second })
+    together = record(passages)
+    for string in [other, 4] {
+      expect decibels_above(together, record(passages, [string]), hz) > -3.0
+      guitar.pick(string)
+    }
+  }
+}
