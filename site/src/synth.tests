@@ -1,3 +1,4 @@
+import random
 import ./necks { Neck }
 import ./pedals { Pedal, Pedals }
 
@@ -194,5 +195,55 @@ test "a string that's bent onto another's note doesn't cancel it, however long t
       expect decibels_above(together, record(passages, [string]), hz) > -3.0
       guitar.pick(string)
     }
+  }
+}
+
+// Plays at random, then brings each string to some C in turn, and lets them ring for a second.
+fn ending_on_c(seed: u32, strings: [StringNumber]) -> List<Passage> {
+  var rng = random.new(seed), guitar = Steel(0), copedent = Copedent([48; string_count])
+  var passages = List<Passage>()
+  for _ in 0..rng.below(24) {
+    string = strings[rng.below(strings.size)]
+    match rng.below(8) {
+      0..=2 => guitar.pick(string)
+      3 => guitar.mute(string)
+      4 => guitar.fade(rng.below(8000))
+      5 => guitar.move_bar(rng.below(2401))
+      else => copedent.tune(string, 36 + rng.below(37))
+    }
+
+    passages.push(Passage { guitar, copedent, blocks: rng.below(12) })
+  }
+
+  for string in strings {
+    copedent.tune(string, 36 + 12 * rng.below(4))
+    if not guitar.is_ringing(string) { guitar.pick(string) }
+    passages.push(Passage { guitar, copedent, blocks: rng.below(2) * rng.below(30) })
+  }
+
+  passages + [Passage { guitar, copedent, blocks: blocks_a_second }]
+}
+
+fn final_hz(passages: [Passage], string: StringNumber) -> F64 {
+  last = passages[passages.size - 1]
+  440.0 * 2.0.pow(F64(last.guitar.pitch(last.copedent, string) - 6900) / 1200.0)
+}
+
+// A tone that's off its pitch drifts in phase between one eighth of a second and the next.
+fn cents_off(samples: [F64], hz: F64) -> F64 {
+  earlier = tone_before(samples.size - 2000, samples, hz).1
+  turns = (tone_before(samples.size, samples, hz).1 - earlier) / tau
+  1200.0 * (1.0 + (turns - turns.round()) * 8.0 / hz).log2()
+}
+
+// A lower string's overtone is on the note an octave up, so it can cancel that as a unison does.
+test "however strings come to one note or its octaves, each note is heard and in tune" (seed: u32) {
+  strings: List<StringNumber> = all_strings[..2 + seed % 4]
+  passages = ending_on_c(seed, strings)
+  together = record(passages)
+  for string in strings {
+    hz = final_hz(passages, string)
+    expect decibels_above(together, record(passages, [string]), hz) > -3.0
+    expect cents_off(together.dry, hz).abs() < 1.0
   }
 }
