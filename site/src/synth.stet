@@ -3,6 +3,7 @@ import math { tau }
 import ./copedent { Copedent, StringNumber, all_strings, string_count }
 import ./reverb { Reverb }
 import ./steel { Steel }
+import ./unisons { Unisons }
 import ./voice { Cue, Voice }
 
 const string_gain = 0.075
@@ -34,6 +35,7 @@ pub fn cues(guitar: Steel, copedent: Copedent) -> List<Cue> {
 pub type Synth {
   rate: F64,
   voices: List<Voice>,
+  unisons: Unisons,
   left: Reverb,
   right: Reverb,
   mix: List<F64> = [],
@@ -47,12 +49,14 @@ pub fn Synth.new(rate: F64) -> Synth {
   Synth {
     rate,
     voices: List.filled(string_count, Voice(rate)),
+    unisons: Unisons(string_count),
     left: Reverb(rate, 1.0),
     right: Reverb(rate, 1.07),
   }
 }
 
 pub fn Synth.follow(edit self, controls: Controls) {
+  @unisons.follow(@voices.map(string => string.cue), controls.cues)
   for i, cue in controls.cues { @voices[i].follow(cue) }
   @wanted_gain = string_gain * controls.volume * controls.volume
   @vibrato_depth = if controls.has_vibrato { vibrato_semitones } else { 0.0 }
@@ -66,6 +70,7 @@ pub fn Synth.fill(edit self, edit block: [F32]) {
 
   @seconds += F64(frames) / @rate
   wobble = @vibrato_depth * (@seconds * vibrato_hz * tau).sin()
+  @unisons.keep_in_step(edit @voices)
   for edit string in @voices { string.add_to(edit @mix, wobble) }
 
   // Easing alone would never quite arrive at silence.

@@ -247,3 +247,67 @@ test "however strings come to one note or its octaves, each note is heard and in
     expect cents_off(together.dry, hz).abs() < 1.0
   }
 }
+
+// Returns what string 7 adds to string 8, which is just its own sound if string 8 is undisturbed.
+fn added_by_string_7(passages: [Passage]) -> List<F64> {
+  (together, other) = (record(passages).dry, record(passages, [8]).dry)
+  List.filled_by(together.size, i => together[i] - other[i])
+}
+
+fn loudness(samples: [F64]) -> F64 { samples.sum(sample => sample * sample).sqrt() }
+
+// Each round of differences shrinks a low string's tones, and sharpens a click.
+fn sharpest_edge(samples: [F64], rounds: Int = 6) -> F64 {
+  if rounds == 0 {
+    return samples.map(sample => sample.abs()).max() else panic("there's a sound")
+  }
+
+  sharpest_edge(List.filled_by(samples.size - 1, i => samples[i + 1] - samples[i]), rounds - 1)
+}
+
+test "a bend into a unison and out again has no click, dip or new pick, and spares the other string" {
+  var guitar = Steel(0), copedent = copy e9
+  copedent.set_pull(:a, 7, -2)
+  for string in [StringNumber(7), 8] { guitar.pick(string) }
+  var passages: List<Passage> = [Passage { guitar, copedent, blocks: each(60..66) }]
+  for (down, blocks) in [(Pedals([:a]), 6), (Pedals {}, 3), (Pedals([:a]), 60), (Pedals {}, 40)] {
+    guitar.set_pedals(down)
+    passages.push(Passage { guitar, copedent, blocks })
+  }
+
+  (bent, alone) = (added_by_string_7(passages), record(passages, [7]).dry)
+  for start in 6400..alone.size - 1600 by 800 {
+    expect 0.95 < loudness(bent[start..start + 1600]) / loudness(alone[start..start + 1600]) < 1.05
+  }
+
+  // Any bend has slight edges, and where they fall depends on the phase.
+  expect sharpest_edge(bent[6400..]) < 1.5 * sharpest_edge(alone[6400..])
+}
+
+test "a string that's picked on another's note or its octave is in tune from the start" {
+  var guitar = Steel(0), copedent = copy e9
+  copedent.tune(7, each(40, 52, 64))
+  guitar.pick(8)
+  first = Passage { guitar, copedent, blocks: each(20..24) }
+  guitar.pick(7)
+  passages = [first, Passage { guitar, copedent, blocks: 32 }]
+  expect cents_off(added_by_string_7(passages), final_hz(passages, 7)).abs() < 1.0
+}
+
+test "all ten strings keep their note, when they come to it from eight octaves above and below" {
+  var guitar = Steel(3), copedent = Copedent([60; string_count])
+  guitar.set_pedals(Pedals(Pedal.all))
+  for string in all_strings {
+    guitar.pick(string)
+    for pedal in Pedal.all {
+      copedent.set_pull(pedal, string, if string % 2 == 0 { 13 - string } else { string - 13 })
+    }
+  }
+
+  first = Passage { guitar, copedent, blocks: 30 }
+  guitar.set_pedals(Pedals {})
+  passages = [first, Passage { guitar, copedent, blocks: blocks_a_second }]
+  (together, hz) = (record(passages), final_hz(passages, 1))
+  expect decibels_above(together, record(passages, [1]), hz) > 15.0
+  expect cents_off(together.dry, hz).abs() < 1.0
+}

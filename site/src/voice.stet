@@ -19,11 +19,15 @@ pub data Cue { note: F64 = 60.0, life: F64 = 0.0, picks: Int = 0 }
 
 pub type Voice {
   rate: F64,
-  cue: Cue = Cue {},
+  pub readonly cue: Cue = Cue {},
   age: F64 = 0.0,
   leading_note: F64 = 60.0,
   note: F64 = 60.0,
   phase: F64 = 0.0,
+
+  // This is how many cycles it has to gain to be in step, and the hertz that it adds to gain them.
+  lag: F64 = 0.0,
+  hurry: F64 = 0.0,
   levels: [F64; harmonic_count] = [0.0; harmonic_count],
 }
 
@@ -34,7 +38,34 @@ pub fn Voice.follow(edit self, cue: Cue) {
   if @cue.life == 0.0 { (@leading_note, @note) = (cue.note, cue.note) }
   if cue.picks != @cue.picks { @age = 0.0 }
   @cue = cue
+  @lag = 0.0
 }
+
+// Aims this string's phase at that of one on the same note, or whole octaves away. It has to be
+// called for each block.
+pub fn Voice.keep_step(edit self, leader_note: F64, leader_phase: F64) {
+  // Two strings are compared where they overlap, which is on the higher one's note.
+  top = max(@cue.note, leader_note)
+  (own, leaders) = (harmonic_on(top, @cue.note), harmonic_on(top, leader_note))
+  cycles = leader_phase * leaders - @settled_phase() * own
+  @lag = (cycles - cycles.round()) / own
+
+  // A string that can't be heard yet can jump there without a click.
+  if @levels[0] < inaudible { (@phase, @lag, @hurry) = (@phase + @lag, 0.0, 0.0) }
+}
+
+fn harmonic_on(note: F64, fundamental: F64) -> F64 {
+  2.0.pow(((note - fundamental) / 12.0).round())
+}
+
+// Returns the phase, with about what the rest of the glide will add. Aiming by this gets a string
+// into step during its bend, where that isn't noticed, and not after it.
+pub fn Voice.settled_phase(self) -> F64 {
+  semitones = (@leading_note - @cue.note) + (@note - @cue.note)
+  @phase + semitones * (hertz(@cue.note + 1.0) - hertz(@cue.note)) * glide_time
+}
+
+fn hertz(note: F64) -> F64 { 440.0 * 2.0.pow((note - 69.0) / 12.0) }
 
 // Adds a few milliseconds of the string to `mix`. `wobble` is the bar's vibrato, in semitones.
 pub fn Voice.add_to(edit self, edit mix: [F64], wobble: F64) {
@@ -42,13 +73,13 @@ pub fn Voice.add_to(edit self, edit mix: [F64], wobble: F64) {
   if is_muted and @levels[0] < inaudible { return }
 
   @advance(F64(mix.size) / @rate)
-  frequency = 440.0 * 2.0.pow((@note + wobble - 69.0) / 12.0)
+  frequency = hertz(@note + wobble)
   var targets = [0.0; harmonic_count]
   for i in 0..harmonic_count { targets[i] = @level_of(F64(i + 1), frequency) }
 
   ease = easing(1.0 / @rate, if is_muted { mute_time } else { attack_time })
   for edit sample in mix {
-    @phase += frequency / @rate
+    @phase += (frequency + @hurry) / @rate
     @phase -= @phase.floor()
     sample += @next_sample(targets, ease)
   }
@@ -60,6 +91,11 @@ fn Voice.advance(edit self, seconds: F64) {
   ease = easing(seconds, glide_time)
   @leading_note += (@cue.note - @leading_note) * ease
   @note += (@leading_note - @note) * ease
+
+  // The lag is made up over the bend's last semitone, so that it doesn't start off the wrong way.
+  // With these factors, it dies away as gently and as soon as the bend does.
+  nearness = max(1.0 - (@cue.note - @leading_note).abs(), 0.0)
+  @hurry += (nearness * @lag / (2.0 * glide_time) - @hurry) * easing(seconds, glide_time / 2.0)
 }
 
 fn Voice.level_of(self, harmonic: F64, fundamental: F64) -> F64 {
