@@ -7,7 +7,11 @@ import { tmpdir } from "node:os";
 import { join } from "node:path";
 import { setTimeout as sleep } from "node:timers/promises";
 
+// While there's a `fault`, it's given each response in the server's place.
+export const network = { fault: null };
+
 const server = createServer(async (request, response) => {
+  if (network.fault) return network.fault(response);
   const path = request.url === "/" ? "index.html" : request.url;
   const body = await readFile(join(process.env.SITE, path)).catch(() => null);
   const type = path.endsWith(".html") ? "text/html" : "text/javascript";
@@ -49,6 +53,24 @@ export const key = (type, key, code) => send("Input.dispatchKeyEvent", { type, k
 // Returns an expression for the page, which is true if just these pedals are down.
 export const areDown = (letters) =>
   `[...document.querySelectorAll("[aria-pressed=true] .plate")].map((it) => it.textContent).join("") === "${letters}"`;
+
+// This runs in the page, and taps whatever is connected to the speakers.
+export function eavesdrop() {
+  const connect = AudioNode.prototype.connect;
+  AudioNode.prototype.connect = function (target) {
+    if (target === this.context.destination) {
+      const analyser = new AnalyserNode(this.context, { fftSize: 16384, smoothingTimeConstant: 0 });
+      connect.call(this, analyser);
+      window.level = (hz) => {
+        const decibels = new Float32Array(analyser.frequencyBinCount);
+        analyser.getFloatFrequencyData(decibels);
+        return decibels[Math.round((hz * analyser.fftSize) / this.context.sampleRate)];
+      };
+      window.hears = (hz) => level(hz) > -60;
+    }
+    return connect.call(this, target);
+  };
+}
 
 export async function expectSoon(what, expression) {
   for (let tries = 0; tries < 100; tries++) {

@@ -1,27 +1,9 @@
 #!/usr/bin/env node
 // Plays the built page in Chromium, and listens to what it sends to the speakers.
 // Page tests can't hear, so this is what covers the way from a key to the audio thread.
-import { expectSoon, key, send, withPage } from "./chromium.mjs";
+import { eavesdrop, expectSoon, key, send, withPage } from "./chromium.mjs";
 
-// This runs in the page, and taps whatever is connected to the speakers.
-function eavesdrop() {
-  const connect = AudioNode.prototype.connect;
-  AudioNode.prototype.connect = function (target) {
-    if (target === this.context.destination) {
-      const analyser = new AnalyserNode(this.context, { fftSize: 16384, smoothingTimeConstant: 0 });
-      connect.call(this, analyser);
-      window.level = (hz) => {
-        const decibels = new Float32Array(analyser.frequencyBinCount);
-        analyser.getFloatFrequencyData(decibels);
-        return decibels[Math.round((hz * analyser.fftSize) / this.context.sampleRate)];
-      };
-      window.hears = (hz) => level(hz) > -60;
-    }
-    return connect.call(this, target);
-  };
-}
-
-// This runs in the page too.
+// This runs in the page.
 function choose(selector, value) {
   const field = document.querySelector(selector);
   field.value = value;
