@@ -14,12 +14,16 @@ pub port Speakers {
 pub data BrowserSpeakers {}
 
 pub BrowserSpeakers is Speakers {
-  fn are_available(self) -> Bool { window.supports("AudioContext") }
+  // A page with no https address has no audio thread.
+  fn are_available(self) -> Bool {
+    window.supports("AudioContext") and window.supports("AudioWorkletNode")
+  }
 }
 
 var volume_percent = 80
 var has_vibrato = true
-var has_failed = false
+var is_known_silent = false
+var has_failed_to_load = false
 
 live controls = Controls {
   cues: synth.cues(player.guitar, setup.copedent),
@@ -29,11 +33,21 @@ live controls = Controls {
 
 var audio: AudioContext? = none
 
-fn report_failure() {
-  if @has_failed { return }
-  @has_failed = true
+// A press that comes while the sound is loading counts, if that load then fails.
+var presses = 0
+
+fn report_no_speakers() {
+  if @is_known_silent { return }
+  @is_known_silent = true
   message = "This browser couldn't start the sound, which needs Web Audio and an https address."
   toasts.show(message, kind: :warning, duration: 0s)
+}
+
+task report_failure_to_load {
+  run while @has_failed_to_load
+
+  notice = "The sound couldn't be loaded. Check your connection, and play on to try again."
+  _ = await toasts.show_with_button(notice, "OK", kind: :warning, duration: 0s)
 }
 
 // A browser starts sound only during a click, a tap or a key press, so each of those calls this.
@@ -41,10 +55,11 @@ pub action wake() {
   overlap if running
 
   if not Speakers.are_available() {
-    report_failure()
+    report_no_speakers()
     return
   }
 
+  @presses += 1
   context = @audio else AudioContext()
   @audio = context
 
@@ -56,14 +71,21 @@ pub action wake() {
 
 task play {
   run while @audio is not none
+  restart on @audio
 
   context = @audio else return
   rate = F64(context.sample_rate)
+  presses_before = @presses
   var (node, playing) = await sound.keep(context, () => Synth(rate), Synth.fill, channels: 2) else {
-    report_failure()
+    // A context remembers a script that failed, so each try needs a new one.
+    @has_failed_to_load = true
+    _ = await context.close() catch _ {}
+    @audio = none
+    if @presses != presses_before { wake() }
     return
   }
 
+  @has_failed_to_load = false
   node.connect(context.destination)
   loop {
     sent = @controls

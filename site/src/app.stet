@@ -49,7 +49,7 @@ view Page() {
     on.touchend={choices.touch_end(event)}
     on.mousedown={keyboard.mouse_down(event)}
     on.keydown={
-      amplifier.wake()
+      if not event.repeat { amplifier.wake() }
       keyboard.key_down(event)
     }
     on.keyup={keyboard.key_up(event)}
