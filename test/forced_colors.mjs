@@ -1,0 +1,120 @@
+#!/usr/bin/env node
+// Forced colors, as in Windows' contrast themes, take away backgrounds and shadows. This looks at
+// pictures of the page in them, which a page test can't.
+import assert from "node:assert";
+import { expectSoon, key, run, send, withPage } from "./chromium.mjs";
+
+// These run in the page. A picture is the luminance of each pixel, as WCAG defines it.
+async function keepPicture(name, png) {
+  const image = await createImageBitmap(new Blob([Uint8Array.from(atob(png), (c) => c.charCodeAt(0))]));
+  const pen = new OffscreenCanvas(image.width, image.height).getContext("2d");
+  pen.drawImage(image, 0, 0);
+  const { data } = pen.getImageData(0, 0, image.width, image.height);
+  const linear = (v) => (v <= 10 ? v / 3294.6 : ((v / 255 + 0.055) / 1.055) ** 2.4);
+  const at = (i) => 0.2126 * linear(data[i]) + 0.7152 * linear(data[i + 1]) + 0.0722 * linear(data[i + 2]);
+  window[name] = ({ left, right, top, bottom }) => {
+    const pixels = [];
+    for (let y = Math.round(top); y < Math.round(bottom); y++) {
+      for (let x = Math.round(left); x < Math.round(right); x++) pixels.push(at(4 * (y * image.width + x)));
+    }
+    return pixels;
+  };
+}
+
+// Returns, for each element, how many of its pixels differ plainly between the two pictures, as a
+// share of its length. So a line of one pixel that's all there gives 1.
+function changes(selector) {
+  return [...document.querySelectorAll(selector)].map((element) => {
+    const box = element.getBoundingClientRect();
+    const [one, other] = [before(box), after(box)];
+    const changed = one.filter((light, i) => (Math.max(light, other[i]) + 0.05) / (Math.min(light, other[i]) + 0.05) >= 3);
+    return changed.length / Math.max(box.width, box.height);
+  });
+}
+
+function unreadableTexts(selector) {
+  const faint = [];
+  for (const element of document.querySelectorAll(`${selector}, ${selector} *`)) {
+    for (const text of [...element.childNodes].filter((it) => it.nodeType === Node.TEXT_NODE && /\w/.test(it.data))) {
+      const range = new Range();
+      range.selectNode(text);
+      const pixels = after(range.getBoundingClientRect()).sort((a, b) => a - b);
+      if ((pixels.at(-1) + 0.05) / (pixels[0] + 0.05) < 4.5) faint.push(text.data);
+    }
+  }
+  return faint;
+}
+
+function addStyle(css) {
+  const sheet = new CSSStyleSheet();
+  sheet.replaceSync(css);
+  document.adoptedStyleSheets.push(sheet);
+}
+
+async function takePicture(name) {
+  const { data } = await send("Page.captureScreenshot", { optimizeForSpeed: true });
+  await send("Runtime.evaluate", { expression: `(${keepPicture})("${name}", "${data}")`, awaitPromise: true });
+}
+
+// Returns the numbers, from 1, of the elements that look plainly different after a change.
+async function changedBy(change, selector) {
+  await takePicture("before");
+  await change();
+  await takePicture("after");
+  const shares = await run(`(${changes})("${selector}")`);
+  return shares.flatMap((share, i) => (share > 0.4 ? [i + 1] : []));
+}
+
+// Something shows if the picture changes without it.
+async function expectToShow(selector, count) {
+  const shown = await changedBy(() => run(`(${addStyle})("${selector} { visibility: hidden }")`), selector);
+  await run(`document.adoptedStyleSheets.pop()`);
+  assert.equal(shown.length, count, `${shown.length} of ${count} ${selector} can be seen`);
+}
+
+const press = async (letter) => {
+  for (const type of ["keyDown", "keyUp"]) await key(type, letter, `Key${letter}`);
+};
+
+const placeOfFret = (fret) =>
+  run(`{ const { x, y } = document.querySelectorAll(".fret")[${fret}].getBoundingClientRect(); ({ x, y: y + 50 }) }`);
+
+async function expectBarAt(fret) {
+  const { x } = await placeOfFret(fret);
+  await expectSoon(`the bar at fret ${fret}`, `{ const box = document.querySelector(".bar").getBoundingClientRect(); box.left < ${x} && ${x} < box.right }`);
+  await expectToShow(".bar", 1);
+}
+
+async function dragBar(from, to) {
+  for (const [type, fret] of [["mousePressed", from], ["mouseMoved", to], ["mouseReleased", to]]) {
+    await send("Input.dispatchMouseEvent", { type, ...(await placeOfFret(fret)), button: "left", clickCount: 1 });
+  }
+}
+
+async function tryTheNeck() {
+  await expectBarAt(3);
+  await expectToShow(".wire", 10);
+
+  // The bar covers one.
+  await expectToShow(".fret:not(.under-bar)", 24);
+  assert.deepEqual(await changedBy(() => press("Q"), ".wire"), [3, 4, 5], "the strings that look ringing");
+  assert.deepEqual(await changedBy(() => key("keyDown", "A", "KeyA"), ".pedal"), [1], "the pedals that look down");
+  assert.deepEqual(await run(`(${unreadableTexts})(".pedal")`), [], "the pedals' labels that can't be read");
+  await key("keyUp", "A", "KeyA");
+  await dragBar(3, 8);
+  await expectBarAt(8);
+}
+
+await withPage(async () => {
+  for (const theme of ["dark", "light"]) {
+    const media = { "forced-colors": "active", "prefers-color-scheme": theme, "prefers-reduced-motion": "reduce" };
+    await send("Emulation.setEmulatedMedia", { features: Object.entries(media).map(([name, value]) => ({ name, value })) });
+    await send("Emulation.setDeviceMetricsOverride", { width: 1300, height: 1250, deviceScaleFactor: 1, mobile: false });
+    await run(`window.isOld = true`);
+    await send("Page.reload");
+    await expectSoon("a new page", `!window.isOld && document.querySelector(".guitar") !== null`);
+    await run(`(${addStyle})("* { transition: none !important }")`);
+    await run(`document.querySelector("[role=switch]").click()`);
+    await tryTheNeck();
+  }
+});
