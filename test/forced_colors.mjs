@@ -105,16 +105,41 @@ async function tryTheNeck() {
   await expectBarAt(8);
 }
 
+// Whatever the page tells by a line or a fill has to show, with its words.
+async function tryEverythingAtOnce() {
+  const upTo = (count) => Array.from({ length: count }, (_, i) => i + 1);
+  const clickAll = (selector) => () => run(`document.querySelectorAll("${selector}").forEach((it) => it.click())`);
+  await press("X");
+  assert.deepEqual(await changedBy(clickAll(".pick"), ".wire"), upTo(10), "the strings that look ringing");
+  await expectToShow(".wire", 10);
+  await expectToShow(".plate", 8);
+  assert.deepEqual(await changedBy(clickAll(".pedal"), ".pedal"), upTo(8), "the pedals that look down");
+  assert.deepEqual(await run(`(${unreadableTexts})(":is(.guitar, .pedalboard)")`), [], "the labels that can't be read");
+
+  await run(`document.querySelector(".song").scrollIntoView()`);
+  assert.equal((await changedBy(clickAll(".song .tune"), ".column")).length, 1, "one column looks current");
+  assert.deepEqual(await run(`(${unreadableTexts})(".tablature")`), [], "the marks that can't be read");
+  await expectToShow(".line", 50);
+
+  const list = `document.querySelector("[aria-label='Tuning of string 1']")`;
+  await run(`${list}.focus()`);
+  await send("Input.dispatchKeyEvent", { type: "keyDown", key: " ", text: " ", windowsVirtualKeyCode: 32 });
+  await expectSoon("an open list", `${list}.matches(":open")`);
+  const goUp = () => send("Input.dispatchKeyEvent", { type: "keyDown", key: "ArrowUp", windowsVirtualKeyCode: 38 });
+  assert.deepEqual(await changedBy(goUp, "option:focus"), [1], "the option that looks highlighted");
+}
+
 await withPage(async () => {
-  for (const theme of ["dark", "light"]) {
+  for (const [theme, width] of [["dark", 1300], ["light", 1300], ["dark", 390], ["light", 390]]) {
     const media = { "forced-colors": "active", "prefers-color-scheme": theme, "prefers-reduced-motion": "reduce" };
     await send("Emulation.setEmulatedMedia", { features: Object.entries(media).map(([name, value]) => ({ name, value })) });
-    await send("Emulation.setDeviceMetricsOverride", { width: 1300, height: 1250, deviceScaleFactor: 1, mobile: false });
-    await run(`window.isOld = true`);
+    await send("Emulation.setDeviceMetricsOverride", { width, height: 1000, deviceScaleFactor: 1, mobile: false });
+    await run(`window.isOld = true; history.scrollRestoration = "manual"`);
     await send("Page.reload");
     await expectSoon("a new page", `!window.isOld && document.querySelector(".guitar") !== null`);
     await run(`(${addStyle})("* { transition: none !important }")`);
     await run(`document.querySelector("[role=switch]").click()`);
     await tryTheNeck();
+    await tryEverythingAtOnce();
   }
 });
