@@ -52,3 +52,9 @@
   .fret:not(.marked) span { display: none }
   .pin { width: 12px; border-radius: 6px; font-size: 0.62rem }
 }
+
+/* Forced colors take away shadows, and every background that isn't one of the theme's own colors. */
+@media (forced-colors: active) {
+  .fret, .fret.marked { background: CanvasText }
+  .bar { outline: 2px solid Canvas; background: CanvasText }
+}

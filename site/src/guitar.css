@@ -88,3 +88,9 @@
   .wires { left: 0 }
   .pick { grid-template-columns: 20px 24px 1fr; gap: 2px }
 }
+
+/* A ringing string is thicker too, since a theme's highlight may be close to its text's color. */
+@media (forced-colors: active) {
+  .wire { background: CanvasText }
+  .wire.ringing { height: 8px; background: Highlight }
+}

@@ -85,3 +85,10 @@
   .grips button { padding-inline: 4px; font-size: 0.8rem }
   .grips kbd { display: none }
 }
+
+/* Stet's look lets a pressed button keep its own colors, and these can't be read on a light theme. */
+@media (forced-colors: active) {
+  .pedal[aria-pressed="true"] { forced-color-adjust: auto; color: ButtonText }
+  .plate { border: 2px solid ButtonText }
+  .pedal[aria-pressed="true"] .plate { background: Highlight }
+}

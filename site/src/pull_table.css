@@ -30,6 +30,8 @@ option { background: var(--panel); color: var(--cream) }
   select { align-items: center }
   select::picker-icon { display: none }
   select::picker(select) { border-color: var(--lamp); border-radius: 6px }
-  option:is(:hover, :focus) { outline: none; background: var(--lamp); color: var(--ink) }
+
+  /* The outline shows only in forced colors, which take the background away. */
+  option:is(:hover, :focus) { outline: 2px solid transparent; outline-offset: -2px; background: var(--lamp); color: var(--ink) }
   @media (pointer: coarse) { option { min-height: 40px } }
 }

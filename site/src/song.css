@@ -81,3 +81,10 @@ li::before {
   line-height: 1.2;
   white-space: normal;
 }
+
+@media (forced-colors: active) {
+  .column[aria-current="true"] { forced-color-adjust: auto; outline: 3px solid Highlight; outline-offset: -3px; color: ButtonText }
+  .line { position: relative }
+  .line::before { content: ""; position: absolute; inset: 50% 0 auto; border-top: 1px solid }
+  .line span { position: relative }
+}
