@@ -28,6 +28,24 @@ needs an https address or localhost.
 | Change what a pedal pulls | Edit the table at the bottom. The E9 and C6 necks each save their own |
 | Undo **Back to standard** | Press **Undo** within 10 seconds, or `F8` and `Enter`. Editing that neck takes it away |
 
+## Keys, sound and colors
+
+- **A key that plays the guitar never also changes the table or the song.** One that's still held as
+  the song's box takes the focus types nothing there until it's pressed again.
+- **In the table,** typed characters never change a pull or a tuning, or move an open list's highlight.
+  Keys that play the guitar still play it. The pointer, `↑`, `↓` and Enter choose, and Space opens a
+  list and takes its highlighted option, as Enter does.
+- **A tap** that chooses anything in the tab or under **Melt into** gives the keys back to the guitar,
+  from the song's box or wherever else they were. A swipe leaves them there.
+- **Strings on one note never cancel.** Within a second of arriving, they sound it no more than 3 dB
+  under the loudest of them alone, and within a cent. That goes for strings whole octaves apart too.
+  The string that arrives falls into step as it bends, and the one that was there isn't disturbed.
+- **If the sound can't be loaded,** one message says so, and each later press tries again. The message
+  goes once there's sound, and doesn't come back if it's dismissed. A browser or an address that can't
+  have sound gets its own message.
+- **With forced colors,** dark or light, the bar, the frets, the strings and the tab's lines take the
+  color of the theme's text. A ringing string is thick and highlighted, and a pedal that's down is filled.
+
 ## One player
 
 - **While it's on,** no suggestion has A with C, D with G, or two of E, F and V, on either neck and with
@@ -144,11 +162,30 @@ model of a page. Most don't rule out a panic.
 - The standard tables, changing necks, saving and Undo, the tunes, the lines in the sky, and the fit
   on small screens.
 - That damage to one neck's saved table leaves the other's, and the notice, in saves.tests.
-- The sound that's made from the cues. synth.tests measures pitches in the samples, and
-  test/listen.mjs listens to the built page. Nobody has yet judged its tone by ear.
+- The sound that's made from the cues. synth.tests measures pitches in the samples, and brings strings
+  to one note in random ways. test/listen.mjs listens to the built page. Nobody has yet judged its tone
+  by ear.
+- That typing leaves the table alone, in test/table_typing.mjs. That a tap gives the keys back, in
+  taps.tests, and that a held key stays out of the song, in song.tests.
+- Loading the sound over a network that fails, in test/sound_loading.mjs.
+- What can be seen with forced colors, as Chromium emulates them, in test/forced_colors.mjs.
 
 **Checked as it runs:** the limits on a saved table's pulls and tunings. If one is broken, that neck
 uses its standard table.
+
+## Limits
+
+- A very slow device may not finish a song's long slide before the next chord.
+- Under **Melt into** or in the tab, a second quick tap close to the first may be ignored.
+- The arrows move Volume, and not the bar, while it has the focus.
+- In an open list that the browser draws, the page hears no keys, so a letter can choose a note, or a
+  `+` a pull.
+- A reload ends the Undo of **Back to standard**.
+- A saved neck with an unknown name gets no notice. It's ignored, so the neck that it stood for has its
+  standard table.
+- A low string that bends onto another's note may briefly pass it as it falls into step.
+- An overtone that's near another string's note, and not on it, still beats against it, as on a real
+  guitar. That's slowest for strings an octave and a fifth apart, and deepest once the higher has faded.
 
 ## Where the brief was silent
 
@@ -207,7 +244,8 @@ It's all in site/src.
 - **Rules,** with no vars or views: pedals, copedent (the table), necks, steel, notes, chords, naming,
   routes, directions, grips, frets, taps, saves, trail and tunes. For a song there are chart (its
   text), string_sets, voicings, plans and tablature. proofs/ has the searches' lemmas.
-- **Sound:** voice, reverb and synth make the samples, and amplifier runs them on the audio thread.
+- **Sound:** voice, unisons, reverb and synth make the samples, and amplifier runs them on the audio
+  thread.
 - **State:** player, setup, keyboard, songbook and recital.
 - **Views:** app, sky, readout, guitar, fretboard, pedalboard, finder, song, choices, pull_table and
   jukebox.
@@ -216,4 +254,5 @@ The page uses Stet's look, extra/data_table, toasts and icons. It leaves out thr
 have fit. widgets/shortcuts hears presses, and a pedal also needs its key's release. A combobox for
 the chord, or data_table's grid for the pulls, would take the letters and digits that play the
 guitar, so the page has buttons and selects, and can be played wherever the focus is, except in the
-song's box. The tab isn't a data_table, since each column is one button, and the columns wrap.
+song's box and as Limits says. The tab isn't a data_table, since each column is one button, and the
+columns wrap.
