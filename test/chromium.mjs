@@ -22,6 +22,11 @@ const profile = await mkdtemp(join(tmpdir(), "porch-"));
 
 // A scroll that a key starts has to be over at once, or it moves what the next click is aimed at.
 const flags = ["--headless", "--no-sandbox", "--mute-audio", "--disable-smooth-scrolling"];
+
+// This name leads to the same server, but a browser doesn't trust it as it does the loopback address.
+export const insecureAddress = () => `http://insecure.test:${server.address().port}/`;
+flags.push("--host-resolver-rules=MAP insecure.test 127.0.0.1", "--no-proxy-server");
+
 const browser = spawn(
   process.env.CHROME_PATH ?? "chromium",
   [...flags, "--remote-debugging-pipe", `--user-data-dir=${profile}`],

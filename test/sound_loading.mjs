@@ -3,7 +3,7 @@
 // A page test has no audio thread.
 import assert from "node:assert";
 import { setTimeout as sleep } from "node:timers/promises";
-import { eavesdrop, expectSoon, key, network, run, send, withPage } from "./chromium.mjs";
+import { eavesdrop, expectSoon, insecureAddress, key, network, run, send, withPage } from "./chromium.mjs";
 
 const messages = `[...document.querySelectorAll(".toast")].map((it) => it.textContent)`;
 const saysOnly = (words) => `${messages}.length === 1 && ${messages}[0].includes("${words}")`;
@@ -106,21 +106,30 @@ async function tryDismissingTheMessage() {
   await expectGMajor();
 }
 
-// Without an https address, a page has Web Audio but no audio thread.
-async function tryBrowsersWithNoSound() {
-  const withNoThread = "delete window.AudioWorkletNode; delete BaseAudioContext.prototype.audioWorklet";
-  for (const handicap of ["delete window.AudioContext", withNoThread]) {
-    await visitAfresh();
-    await run(handicap);
-    for (let presses = 0; presses < 3; presses++) await pressQ();
-    await expectSoon(`just the browser's message after ${handicap}`, saysOnly("needs Web Audio and an https address"));
+async function expectTheBrowsersMessage() {
+  for (let presses = 0; presses < 3; presses++) {
+    await pressQ();
+    await expectSoon("just the browser's message", saysOnly("needs Web Audio and an https address"));
   }
 }
 
+async function tryWithNoWebAudio() {
+  await visitAfresh();
+  await run("delete window.AudioContext");
+  await expectTheBrowsersMessage();
+}
+
+async function tryWithNoHttps() {
+  await send("Page.navigate", { url: insecureAddress() });
+  await expectSoon("an insecure page", `!isSecureContext && document.querySelector(".guitar") !== null`);
+  await expectTheBrowsersMessage();
+}
+
 await withPage(async () => {
-  await tryBrowsersWithNoSound();
   for (const fault of [drop, refuse, askToSignIn, cutShort]) await tryThreePressesWith(fault, pressQ);
   for (const press of [clickTheGrip, tapTheGrip]) await tryThreePressesWith(drop, press);
   await tryAPressBeforeTheFailureIsKnown();
   await tryDismissingTheMessage();
+  await tryWithNoWebAudio();
+  await tryWithNoHttps();
 });

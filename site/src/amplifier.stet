@@ -14,10 +14,7 @@ pub port Speakers {
 pub data BrowserSpeakers {}
 
 pub BrowserSpeakers is Speakers {
-  // A page with no https address has no audio thread.
-  fn are_available(self) -> Bool {
-    window.supports("AudioContext") and window.supports("AudioWorkletNode")
-  }
+  fn are_available(self) -> Bool { window.supports("AudioContext") }
 }
 
 var volume_percent = 80
@@ -74,6 +71,13 @@ task play {
   restart on @audio
 
   context = @audio else return
+
+  // A page with no https address has no audio thread, and trying again won't give it one.
+  if not context.supports("audioWorklet") {
+    report_no_speakers()
+    return
+  }
+
   rate = F64(context.sample_rate)
   presses_before = @presses
   var (node, playing) = await sound.keep(context, () => Synth(rate), Synth.fill, channels: 2) else {
