@@ -178,6 +178,7 @@ uses its standard table.
 - A very slow device may not finish a song's long slide before the next chord.
 - Under **Melt into** or in the tab, a second quick tap close to the first may be ignored.
 - The arrows move Volume, and not the bar, while it has the focus.
+- A finger's drag on the bar leaves the keys in the song's box, though a tap on it gives them back.
 - In an open list that the browser draws, the page hears no keys, so a letter can choose a note, or a
   `+` a pull.
 - A reload ends the Undo of **Back to standard**.

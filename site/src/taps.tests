@@ -300,3 +300,16 @@ test "a tap that chooses gives the keys back, from the box or Volume, and a held
     tab.press("left")
   }
 }
+
+// README.md lists this among its limits.
+test "a drag on the bar leaves the keys in the song's box, though a tap on it gives them back" {
+  tab = open_with_the_box_tapped()
+  tab.finger_down("Bar", along(tab, 3), 50.0)
+  tab.finger_move("Bar", along(tab, 8), 50.0)
+  tab.finger_up()
+  expect position(tab) == "Fret 8" and tab.is_focused("Chords")
+  wait(1s)
+  tab.tap("Bar")
+  tab.key_down("a")
+  expect (pedals_down(tab), tab.value("Chords")) == ("A", first_song)
+}
