@@ -1,4 +1,5 @@
-// Serves the built page and drives it in Chromium, for the scripts beside this file.
+// Serves the built page and opens it in Chromium, for the scripts beside this file. They play it
+// with hands.mjs.
 import { spawn } from "node:child_process";
 import { once } from "node:events";
 import { mkdtemp, readFile, rm } from "node:fs/promises";
@@ -51,15 +52,20 @@ export function send(method, params) {
   });
 }
 
-export const run = async (expression) => (await send("Runtime.evaluate", { expression, returnByValue: true })).result.value;
-
-export const key = (type, key, code) => send("Input.dispatchKeyEvent", { type, key, code, text: key });
+// Runs an expression in the page, or a function with these arguments, and returns its answer. A
+// function is sent as text, so it can use nothing from the script around it.
+export async function run(code, ...args) {
+  const expression = typeof code === "function" ? `(${code})(...${JSON.stringify(args)})` : code;
+  const reply = await send("Runtime.evaluate", { expression, returnByValue: true, awaitPromise: true });
+  if (!reply || reply.exceptionDetails) throw new Error(`the page couldn't run ${expression}: ${reply?.result.description}`);
+  return reply.result.value;
+}
 
 // Returns an expression for the page, which is true if just these pedals are down.
 export const areDown = (letters) =>
   `[...document.querySelectorAll("[aria-pressed=true] .plate")].map((it) => it.textContent).join("") === "${letters}"`;
 
-// This runs in the page, and taps whatever is connected to the speakers.
+// Run this in the page. It taps whatever is connected to the speakers, for `level` and `hears`.
 export function eavesdrop() {
   const connect = AudioNode.prototype.connect;
   AudioNode.prototype.connect = function (target) {
@@ -77,20 +83,46 @@ export function eavesdrop() {
   };
 }
 
+// The expression may throw at first, since what it looks for may not have been drawn.
 export async function expectSoon(what, expression) {
   for (let tries = 0; tries < 100; tries++) {
-    if ((await send("Runtime.evaluate", { expression }))?.result.value === true) return;
+    if ((await run(expression).catch(() => false)) === true) return;
     await sleep(100);
   }
   throw new Error(`expected ${what}`);
 }
 
+// Chromium answers before the old page has gone, and that has a guitar too. So this marks the old
+// page, and waits for one with no mark.
+async function load(method, params) {
+  await run("window.isOld = true");
+  await send(method, params);
+  await expectSoon("a new page", `!window.isOld && document.querySelector(".guitar") !== null`);
+}
+
+export const visit = (url) => load("Page.navigate", { url });
+export const reload = ({ ignoreCache = false } = {}) => load("Page.reload", { ignoreCache });
+
+export const resize = (width, height, { mobile = false } = {}) =>
+  send("Emulation.setDeviceMetricsOverride", { width, height, deviceScaleFactor: 1, mobile });
+
+export const addStyle = (css) =>
+  run((css) => {
+    const sheet = new CSSStyleSheet();
+    sheet.replaceSync(css);
+    document.adoptedStyleSheets.push(sheet);
+  }, css);
+
+export const removeLastStyle = () => run("void document.adoptedStyleSheets.pop()");
+
+// This makes Chromium draw the table's lists itself, as a browser with no `base-select` does.
+export const leaveListsToTheBrowser = () => addStyle("select, select::picker(select) { appearance: none !important }");
+
 export async function withPage(play) {
   try {
     const { targetId } = await send("Target.createTarget", { url: "about:blank" });
     ({ sessionId } = await send("Target.attachToTarget", { targetId, flatten: true }));
-    await send("Page.navigate", { url: `http://127.0.0.1:${server.address().port}/` });
-    await expectSoon("the guitar", `document.querySelector(".guitar") !== null`);
+    await visit(`http://127.0.0.1:${server.address().port}/`);
     await play();
   } finally {
     browser.kill();

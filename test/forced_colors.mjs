@@ -2,7 +2,8 @@
 // Forced colors, as in Windows' contrast themes, take away backgrounds and shadows. This looks at
 // pictures of the page in them, which a page test can't.
 import assert from "node:assert";
-import { expectSoon, key, run, send, withPage } from "./chromium.mjs";
+import { addStyle, expectSoon, reload, removeLastStyle, resize, run, send, withPage } from "./chromium.mjs";
+import { activate, drag, flip, focus, keyDown, keyUp, press } from "./hands.mjs";
 
 // These run in the page. A picture is the luminance of each pixel, as WCAG defines it.
 async function keepPicture(name, png) {
@@ -45,15 +46,9 @@ function unreadableTexts(selector) {
   return faint;
 }
 
-function addStyle(css) {
-  const sheet = new CSSStyleSheet();
-  sheet.replaceSync(css);
-  document.adoptedStyleSheets.push(sheet);
-}
-
 async function takePicture(name) {
   const { data } = await send("Page.captureScreenshot", { optimizeForSpeed: true });
-  await send("Runtime.evaluate", { expression: `(${keepPicture})("${name}", "${data}")`, awaitPromise: true });
+  await run(keepPicture, name, data);
 }
 
 // Returns the numbers, from 1, of the elements that look plainly different after a change.
@@ -61,20 +56,16 @@ async function changedBy(change, selector) {
   await takePicture("before");
   await change();
   await takePicture("after");
-  const shares = await run(`(${changes})("${selector}")`);
+  const shares = await run(changes, selector);
   return shares.flatMap((share, i) => (share > 0.4 ? [i + 1] : []));
 }
 
 // Something shows if the picture changes without it.
 async function expectToShow(selector, count) {
-  const shown = await changedBy(() => run(`(${addStyle})("${selector} { visibility: hidden }")`), selector);
-  await run(`document.adoptedStyleSheets.pop()`);
+  const shown = await changedBy(() => addStyle(`${selector} { visibility: hidden }`), selector);
+  await removeLastStyle();
   assert.equal(shown.length, count, `${shown.length} of ${count} ${selector} can be seen`);
 }
-
-const press = async (letter) => {
-  for (const type of ["keyDown", "keyUp"]) await key(type, letter, `Key${letter}`);
-};
 
 const placeOfFret = (fret) =>
   run(`{ const { x, y } = document.querySelectorAll(".fret")[${fret}].getBoundingClientRect(); ({ x, y: y + 50 }) }`);
@@ -85,12 +76,6 @@ async function expectBarAt(fret) {
   await expectToShow(".bar", 1);
 }
 
-async function dragBar(from, to) {
-  for (const [type, fret] of [["mousePressed", from], ["mouseMoved", to], ["mouseReleased", to]]) {
-    await send("Input.dispatchMouseEvent", { type, ...(await placeOfFret(fret)), button: "left", clickCount: 1 });
-  }
-}
-
 async function tryTheNeck() {
   await expectBarAt(3);
   await expectToShow(".wire", 10);
@@ -98,47 +83,46 @@ async function tryTheNeck() {
   // The bar covers one.
   await expectToShow(".fret:not(.under-bar)", 24);
   assert.deepEqual(await changedBy(() => press("Q"), ".wire"), [3, 4, 5], "the strings that look ringing");
-  assert.deepEqual(await changedBy(() => key("keyDown", "A", "KeyA"), ".pedal"), [1], "the pedals that look down");
-  assert.deepEqual(await run(`(${unreadableTexts})(".pedal")`), [], "the pedals' labels that can't be read");
-  await key("keyUp", "A", "KeyA");
-  await dragBar(3, 8);
+  assert.deepEqual(await changedBy(() => keyDown("A"), ".pedal"), [1], "the pedals that look down");
+  assert.deepEqual(await run(unreadableTexts, ".pedal"), [], "the pedals' labels that can't be read");
+  await keyUp("A");
+  await drag(await placeOfFret(3), await placeOfFret(8));
   await expectBarAt(8);
 }
 
 // Whatever the page tells by a line or a fill has to show, with its words.
 async function tryEverythingAtOnce() {
   const upTo = (count) => Array.from({ length: count }, (_, i) => i + 1);
-  const clickAll = (selector) => () => run(`document.querySelectorAll("${selector}").forEach((it) => it.click())`);
   await press("X");
-  assert.deepEqual(await changedBy(clickAll(".pick"), ".wire"), upTo(10), "the strings that look ringing");
+  assert.deepEqual(await changedBy(() => activate(".pick"), ".wire"), upTo(10), "the strings that look ringing");
   await expectToShow(".wire", 10);
   await expectToShow(".plate", 8);
-  assert.deepEqual(await changedBy(clickAll(".pedal"), ".pedal"), upTo(8), "the pedals that look down");
-  assert.deepEqual(await run(`(${unreadableTexts})(":is(.guitar, .pedalboard)")`), [], "the labels that can't be read");
+  assert.deepEqual(await changedBy(() => activate(".pedal"), ".pedal"), upTo(8), "the pedals that look down");
+  assert.deepEqual(await run(unreadableTexts, ":is(.guitar, .pedalboard)"), [], "the labels that can't be read");
 
   await run(`document.querySelector(".song").scrollIntoView()`);
-  assert.equal((await changedBy(clickAll(".song .tune"), ".column")).length, 1, "one column looks current");
-  assert.deepEqual(await run(`(${unreadableTexts})(".tablature")`), [], "the marks that can't be read");
+  assert.equal((await changedBy(() => activate(".song .tune"), ".column")).length, 1, "one column looks current");
+  assert.deepEqual(await run(unreadableTexts, ".tablature"), [], "the marks that can't be read");
   await expectToShow(".line", 50);
 
-  const list = `document.querySelector("[aria-label='Tuning of string 1']")`;
-  await run(`${list}.focus()`);
-  await send("Input.dispatchKeyEvent", { type: "keyDown", key: " ", text: " ", windowsVirtualKeyCode: 32 });
-  await expectSoon("an open list", `${list}.matches(":open")`);
-  const goUp = () => send("Input.dispatchKeyEvent", { type: "keyDown", key: "ArrowUp", windowsVirtualKeyCode: 38 });
-  assert.deepEqual(await changedBy(goUp, "option:focus"), [1], "the option that looks highlighted");
+  const list = "[aria-label='Tuning of string 1']";
+  await focus(list);
+  await keyDown(" ");
+  await expectSoon("an open list", `document.querySelector("${list}").matches(":open")`);
+  assert.deepEqual(await changedBy(() => keyDown("ArrowUp"), "option:focus"), [1], "the option that looks highlighted");
 }
 
 await withPage(async () => {
   for (const [theme, width] of [["dark", 1300], ["light", 1300], ["dark", 390], ["light", 390]]) {
     const media = { "forced-colors": "active", "prefers-color-scheme": theme, "prefers-reduced-motion": "reduce" };
     await send("Emulation.setEmulatedMedia", { features: Object.entries(media).map(([name, value]) => ({ name, value })) });
-    await send("Emulation.setDeviceMetricsOverride", { width, height: 1000, deviceScaleFactor: 1, mobile: false });
-    await run(`window.isOld = true; history.scrollRestoration = "manual"`);
-    await send("Page.reload");
-    await expectSoon("a new page", `!window.isOld && document.querySelector(".guitar") !== null`);
-    await run(`(${addStyle})("* { transition: none !important }")`);
-    await run(`document.querySelector("[role=switch]").click()`);
+    await resize(width, 1000);
+
+    // The new page has to start at the top, where the neck is.
+    await run(`history.scrollRestoration = "manual"`);
+    await reload();
+    await addStyle("* { transition: none !important }");
+    await flip("Ring forever");
     await tryTheNeck();
     await tryEverythingAtOnce();
   }

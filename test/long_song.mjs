@@ -1,10 +1,8 @@
 #!/usr/bin/env node
 // The longest song is planned within a second on any grip, even with a table that's hard to search.
 // A page test's clock doesn't move while the page works, so this times the built page.
-import { expectSoon, send, withPage } from "./chromium.mjs";
-
-const run = async (expression) =>
-  (await send("Runtime.evaluate", { expression, returnByValue: true, awaitPromise: true })).result.value;
+import { expectSoon, reload, run, send, withPage } from "./chromium.mjs";
+import { activate, fill } from "./hands.mjs";
 
 const roots = ["C", "Db", "D", "Eb", "E", "F", "F#", "G", "Ab", "A", "Bb", "B"];
 const songOf = (kinds) => Array.from({ length: 64 }, (_, i) => roots[(i * 7) % 12] + kinds[i % kinds.length]).join(" ");
@@ -25,12 +23,10 @@ const tables = {
   "one note": tableOf(e9.map(() => 60), () => 0),
 };
 
-// This runs in the page, and ends once the edit's tab has been drawn.
+// This ends once the edit's tab has been drawn.
 async function edit(text) {
-  const box = document.querySelector("textarea");
-  box.value = text;
-  box.dispatchEvent(new InputEvent("input", { bubbles: true }));
-  await new Promise((resolve) => requestAnimationFrame(() => setTimeout(resolve)));
+  await fill("textarea", text);
+  await run(() => new Promise((resolve) => requestAnimationFrame(() => setTimeout(resolve))));
 }
 
 // This counts the page's own thread, and not its waits for the scripts that run beside this one.
@@ -42,14 +38,15 @@ async function msWorked() {
 await withPage(async () => {
   await send("Performance.enable");
   for (const [name, table] of Object.entries(tables)) {
-    await run(`localStorage.clear(); localStorage.tables = ${JSON.stringify(JSON.stringify({ e9: table }))}; window.isOld = true`);
-    await send("Page.reload");
-    await expectSoon("the first song, and no notice", `!window.isOld && document.querySelectorAll(".column").length === 5 && !document.querySelector(".toast")`);
+    await run(`localStorage.clear(); localStorage.tables = ${JSON.stringify(JSON.stringify({ e9: table }))}`);
+    await reload();
+    await expectSoon("the first song, and no notice", `document.querySelectorAll(".column").length === 5 && !document.querySelector(".toast")`);
     for (const grip of [0, 3]) {
-      await run(`(${edit})(""); document.querySelectorAll(".grip-choice button")[${grip}].click()`);
+      await edit("");
+      await activate(`.grip-choice button:nth-child(${grip + 1})`);
       for (const song of songs) {
         const before = await msWorked();
-        await run(`(${edit})("${song}")`);
+        await edit(song);
         const ms = (await msWorked()) - before;
         await expectSoon("64 columns", `document.querySelectorAll(".column").length === 64`);
         console.log(`${Math.round(ms)} ms for ${song.slice(0, 16)}… on grip ${grip} with ${name}`);

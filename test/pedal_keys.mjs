@@ -1,7 +1,8 @@
 #!/usr/bin/env node
 // Letting go of a pedal's key lifts that pedal, whatever has happened since it went down.
 // A page test can't change the keyboard's layout.
-import { areDown, expectSoon, key, send, withPage } from "./chromium.mjs";
+import { areDown, expectSoon, withPage } from "./chromium.mjs";
+import { click, focus, keyDown, keyUp, press, reveal } from "./hands.mjs";
 
 // There's one of each kind of control here, apart from those that set the pedals themselves.
 const controls = [
@@ -9,41 +10,23 @@ const controls = [
   "[aria-label='Tuning of string 5']", "[aria-label='Pedal A on string 5']",
 ];
 
-// This runs in the page.
-function reveal(selector) {
-  const control = document.querySelector(selector);
-  control.scrollIntoView({ block: "center", behavior: "instant" });
-  control.focus();
-  const { x, y, width, height } = control.getBoundingClientRect();
-  return { x: x + width / 2, y: y + height / 2 };
-}
-
-async function click(place, button) {
-  for (const type of ["mousePressed", "mouseReleased"]) {
-    await send("Input.dispatchMouseEvent", { type, ...place, button, clickCount: 1 });
-  }
-}
-
-async function press(key, windowsVirtualKeyCode, text) {
-  for (const type of ["keyDown", "keyUp"]) await send("Input.dispatchKeyEvent", { type, key, windowsVirtualKeyCode, text });
-}
-
 async function hold(letter, typed = letter, code = `Key${letter}`) {
-  await key("keyDown", typed, code);
+  await keyDown(typed, { code });
   await expectSoon(`${typed} on ${code} to press ${letter}`, areDown(letter));
 }
 
 async function tryEachControl() {
   for (const selector of controls) {
-    for (const use of [(place) => click(place, "left"), () => press(" ", 32, " ")]) {
-      const { result } = await send("Runtime.evaluate", { expression: `(${reveal})("${selector}")`, returnByValue: true });
+    for (const use of [click, () => press(" ")]) {
+      const place = await reveal(selector);
+      await focus(selector);
       await hold("A");
-      await use(result.value);
+      await use(place);
       await expectSoon(`any list on ${selector} to open`, `document.querySelector("${selector}").matches(":open, :not(select)")`);
       await expectSoon(`A to stay down on ${selector}`, areDown("A"));
-      await key("keyUp", "a", "KeyA");
+      await keyUp("a");
       await expectSoon(`A to lift on ${selector}`, areDown(""));
-      await press("Escape", 27);
+      await press("Escape");
     }
   }
 }
@@ -51,13 +34,14 @@ async function tryEachControl() {
 // A and B are notes in this list too, and mustn't choose one.
 async function tryPlayingOverAList() {
   const selector = "[aria-label='Tuning of string 4']";
-  await send("Runtime.evaluate", { expression: `(${reveal})("${selector}")` });
-  await press(" ", 32, " ");
+  await reveal(selector);
+  await focus(selector);
+  await press(" ");
   await hold("B");
-  await press("ArrowDown", 40);
-  await press("Enter", 13, "\r");
+  await press("ArrowDown");
+  await press("Enter");
   await expectSoon("string 4 to go from E to D♯", `document.querySelectorAll(".keyhead span")[3].textContent === "D♯"`);
-  await key("keyUp", "b", "KeyB");
+  await keyUp("b");
   await expectSoon("B to lift after an edit", areDown(""));
 }
 
@@ -67,9 +51,9 @@ async function tryEachLayout() {
     for (const [typed, code] of [[letter, `Key${letter}`], [letter, "KeyQ"], [letter, "Period"], ["ф", `Key${letter}`]]) {
       for (const typedLater of [letter.toLowerCase(), "æ", "j", "@"]) {
         await hold(letter, typed, code);
-        await key("keyUp", letter, "KeyM");
+        await keyUp(letter, { code: "KeyM" });
         await expectSoon(`another key to leave ${letter} down`, areDown(letter));
-        await key("keyUp", typedLater, code);
+        await keyUp(typedLater, { code });
         await expectSoon(`${letter} to lift when ${code} comes up as ${typedLater}`, areDown(""));
       }
     }
@@ -79,7 +63,7 @@ async function tryEachLayout() {
 // The browser's menu takes the keyboard, so the page would never hear the key come up.
 async function tryTheContextMenu() {
   await hold("A");
-  await click({ x: 2, y: 2 }, "right");
+  await click({ x: 2, y: 2 }, { button: "right" });
   await expectSoon("A to lift for the context menu", areDown(""));
 }
 

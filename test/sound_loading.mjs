@@ -3,7 +3,8 @@
 // A page test has no audio thread.
 import assert from "node:assert";
 import { setTimeout as sleep } from "node:timers/promises";
-import { eavesdrop, expectSoon, insecureAddress, key, network, run, send, withPage } from "./chromium.mjs";
+import { eavesdrop, expectSoon, insecureAddress, network, reload, run, visit, withPage } from "./chromium.mjs";
+import { click, press, reveal, tap } from "./hands.mjs";
 
 const messages = `[...document.querySelectorAll(".toast")].map((it) => it.textContent)`;
 const saysOnly = (words) => `${messages}.length === 1 && ${messages}[0].includes("${words}")`;
@@ -20,38 +21,15 @@ function watchContexts() {
 }
 
 async function visitAfresh() {
-  await run(`window.isOld = true`);
-  await send("Page.reload", { ignoreCache: true });
-  await expectSoon("a new page", `!window.isOld && document.querySelector(".guitar") !== null`);
-  await run(`(${eavesdrop})(); (${watchContexts})()`);
-}
-
-const middleOf = (selector) =>
-  run(`{
-    const button = document.querySelector("${selector}");
-    button.scrollIntoView({ block: "center", behavior: "instant" });
-    const { x, y, width, height } = button.getBoundingClientRect();
-    ({ x: x + width / 2, y: y + height / 2 });
-  }`);
-
-async function click(selector) {
-  const place = await middleOf(selector);
-  for (const type of ["mousePressed", "mouseReleased"]) {
-    await send("Input.dispatchMouseEvent", { type, ...place, button: "left", clickCount: 1 });
-  }
+  await reload({ ignoreCache: true });
+  await run(eavesdrop);
+  await run(watchContexts);
 }
 
 // Each of these picks the high grip.
-async function pressQ() {
-  for (const type of ["keyDown", "keyUp"]) await key(type, "q", "KeyQ");
-}
-
-const clickTheGrip = () => click(".grips button");
-
-async function tapTheGrip() {
-  await send("Input.dispatchTouchEvent", { type: "touchStart", touchPoints: [await middleOf(".grips button")] });
-  await send("Input.dispatchTouchEvent", { type: "touchEnd", touchPoints: [] });
-}
+const pressQ = () => press("q");
+const clickTheGrip = async () => click(await reveal(".grips button"));
+const tapTheGrip = async () => tap(await reveal(".grips button"));
 
 // These are the ways that a request can fail.
 const drop = (response) => response.destroy();
@@ -66,15 +44,15 @@ async function expectGMajor() {
   await expectSoon("one open context", `contexts.filter((it) => it.state !== "closed").length === 1`);
 }
 
-async function tryThreePressesWith(fault, press) {
+async function tryThreePressesWith(fault, pick) {
   await visitAfresh();
   network.fault = fault;
   for (let presses = 0; presses < 3; presses++) {
-    await press();
-    await expectSoon(`one message about loading, after ${fault.name} and ${press.name}`, saysOnly("couldn't be loaded"));
+    await pick();
+    await expectSoon(`one message about loading, after ${fault.name} and ${pick.name}`, saysOnly("couldn't be loaded"));
   }
   network.fault = null;
-  await press();
+  await pick();
   await expectGMajor();
 }
 
@@ -96,7 +74,7 @@ async function tryDismissingTheMessage() {
   await pressQ();
   await expectSoon("the message", saysOnly("couldn't be loaded"));
   await sleep(500);
-  await click(".toast button");
+  await click(await reveal(".toast button"));
   await sleep(1000);
   const tries = await run("contexts.length");
   await sleep(500);
@@ -120,14 +98,14 @@ async function tryWithNoWebAudio() {
 }
 
 async function tryWithNoHttps() {
-  await send("Page.navigate", { url: insecureAddress() });
-  await expectSoon("an insecure page", `!isSecureContext && document.querySelector(".guitar") !== null`);
+  await visit(insecureAddress());
+  await expectSoon("an insecure page", "!isSecureContext");
   await expectTheBrowsersMessage();
 }
 
 await withPage(async () => {
   for (const fault of [drop, refuse, askToSignIn, cutShort]) await tryThreePressesWith(fault, pressQ);
-  for (const press of [clickTheGrip, tapTheGrip]) await tryThreePressesWith(drop, press);
+  for (const pick of [clickTheGrip, tapTheGrip]) await tryThreePressesWith(drop, pick);
   await tryAPressBeforeTheFailureIsKnown();
   await tryDismissingTheMessage();
   await tryWithNoWebAudio();

@@ -2,42 +2,27 @@
 // A browser jumps to the option that starts with what's typed at a list. In the table, that mustn't
 // happen. A page test has no such jump, and no list that opens.
 import assert from "node:assert";
-import { expectSoon, run, send, withPage } from "./chromium.mjs";
+import { expectSoon, leaveListsToTheBrowser, reload, removeLastStyle, run, withPage } from "./chromium.mjs";
+import { alt, ctrl, focus, keyDown, press, shift } from "./hands.mjs";
 
-// This runs in the page.
-function leaveListsToTheBrowser() {
-  const sheet = new CSSStyleSheet();
-  sheet.replaceSync("select, select::picker(select) { appearance: none !important }");
-  document.adoptedStyleSheets = [sheet];
-}
-
-async function press(event) {
-  for (const type of ["keyDown", "keyUp"]) await send("Input.dispatchKeyEvent", { type, ...event });
-}
-
-const typed = (text, code, more = {}) => ({ key: text, text, code, ...more });
-const [alt, ctrl, shift] = [1, 2, 8];
-const space = typed(" ", "Space", { windowsVirtualKeyCode: 32 });
-const enter = { key: "Enter", text: "\r", windowsVirtualKeyCode: 13 };
-const escape = { key: "Escape", windowsVirtualKeyCode: 27 };
-const up = { key: "ArrowUp", windowsVirtualKeyCode: 38 };
-
-const pull = `document.querySelector("[aria-label='Pedal A on string 4']")`;
-const tuning = `document.querySelector("[aria-label='Tuning of string 4']")`;
+const pull = "[aria-label='Pedal A on string 4']";
+const tuning = "[aria-label='Tuning of string 4']";
+const valueOf = (list) => `document.querySelector("${list}").value`;
 
 async function goTo(list, isOpen) {
-  await run(`${list}.focus()`);
-  if (isOpen) await press(space);
-  await expectSoon(`${list} to be ${isOpen ? "open" : "closed"}`, `${list}.matches(":open") === ${isOpen}`);
+  await focus(list);
+  if (isOpen) await press(" ");
+  await expectSoon(`${list} to be ${isOpen ? "open" : "closed"}`, `document.querySelector("${list}").matches(":open") === ${isOpen}`);
 }
 
 async function tryTypingPlusTwo(isOpen) {
-  for (const plus of [typed("+", "Equal", { modifiers: shift }), typed("+", "NumpadAdd", { location: 3 })]) {
-    await press(typed("x", "KeyX"));
+  for (const plus of [{ code: "Equal", modifiers: shift }, { code: "NumpadAdd", location: 3 }]) {
+    await press("x");
     await goTo(pull, isOpen);
-    for (const key of [plus, typed("2", "Digit2"), enter, escape]) await press(key);
+    await press("+", plus);
+    for (const key of ["2", "Enter", "Escape"]) await press(key);
     await expectSoon("just string 2 to ring", `[...document.querySelectorAll(".wire.ringing")].map((it) => it.matches(".string-2")).join() === "true"`);
-    assert.deepEqual(await run(`[${pull}.value, localStorage.tables ?? "unsaved"]`), ["0", "unsaved"]);
+    assert.deepEqual(await run(`[${valueOf(pull)}, localStorage.tables ?? "unsaved"]`), ["0", "unsaved"]);
   }
 }
 
@@ -54,16 +39,16 @@ const later = () => ({ timestamp: (seconds += 2) });
 
 async function tryEveryCharacter(list, isOpen) {
   // An open list's highlight is the option that has the focus.
-  const state = `JSON.stringify([${list}.value, document.activeElement.value, localStorage.tables])`;
+  const state = `JSON.stringify([${valueOf(list)}, document.activeElement.value, localStorage.tables])`;
   await goTo(list, isOpen);
   const before = await run(state);
   for (const character of characters) {
     for (const manner of manners) {
-      await send("Input.dispatchKeyEvent", { type: "keyDown", ...typed(character, "IntlBackslash", manner), ...later() });
+      await keyDown(character, { code: "IntlBackslash", ...manner, ...later() });
       assert.equal(await run(state), before, `${character} with ${JSON.stringify(manner)} moved ${list}`);
     }
   }
-  await press(escape);
+  await press("Escape");
 }
 
 async function tryTyping(isOpen) {
@@ -73,17 +58,16 @@ async function tryTyping(isOpen) {
 
 async function tryChoosingWithTheArrows() {
   await goTo(pull, true);
-  for (const key of [up, up, enter]) await press(key);
-  await expectSoon("a pull of +2", `${pull}.value === "2"`);
-  await run(`window.isOld = true`);
-  await send("Page.reload");
-  await expectSoon("+2 after a reload", `!window.isOld && ${pull}.value === "2"`);
+  for (const key of ["ArrowUp", "ArrowUp", "Enter"]) await press(key);
+  await expectSoon("a pull of +2", `${valueOf(pull)} === "2"`);
+  await reload();
+  await expectSoon("+2 after a reload", `${valueOf(pull)} === "2"`);
 }
 
 await withPage(async () => {
   for (const isOpen of [true, false]) await tryTyping(isOpen);
-  await run(`(${leaveListsToTheBrowser})()`);
+  await leaveListsToTheBrowser();
   await tryTyping(false);
-  await run(`document.adoptedStyleSheets = []`);
+  await removeLastStyle();
   await tryChoosingWithTheArrows();
 });

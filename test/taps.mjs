@@ -2,21 +2,14 @@
 // A tap on the finder never falls through to something else, and a touch that only stops the page
 // from scrolling chooses nothing. A page test can't see stray clicks, or keep a page scrolling.
 import { setTimeout as sleep } from "node:timers/promises";
-import { areDown, expectSoon, key, run, send, withPage } from "./chromium.mjs";
-
-// This runs in the page.
-function reveal(selector) {
-  const button = document.querySelector(selector);
-  button.scrollIntoView({ block: "center", behavior: "instant" });
-  const { x, y, width, height } = button.getBoundingClientRect();
-  return { x: x + width / 2, y: y + height / 2 };
-}
+import { areDown, expectSoon, resize, run, send, withPage } from "./chromium.mjs";
+import { fingerDown, fingerUp, flip, keyDown, reveal } from "./hands.mjs";
 
 // Each tap says when it happened, so that a slow machine can't part two of them.
-async function tap(place, timestamp, whileDown = "") {
-  await send("Input.dispatchTouchEvent", { type: "touchStart", touchPoints: [place], timestamp });
+async function timedTap(place, timestamp, whileDown = "") {
+  await fingerDown(place, timestamp);
   await run(whileDown);
-  await send("Input.dispatchTouchEvent", { type: "touchEnd", touchPoints: [], timestamp: timestamp + 0.05 });
+  await fingerUp(timestamp + 0.05);
   await sleep(700);
 }
 
@@ -25,28 +18,28 @@ const lists = (count) => `document.querySelectorAll(".route").length === ${count
 
 // The shorter list brings the song under the finger.
 async function tryADoubleTapThatShortensTheList() {
-  await tap(await run(`(${reveal})(".finder > button")`), now());
+  await timedTap(await reveal(".finder > button"), now());
   await expectSoon("the whole list", lists(10));
   await run(`window.clicks = 0; addEventListener("mousedown", () => clicks++, true)`);
-  const [place, start] = [await run(`(${reveal})(".finder > button")`), now()];
-  await tap(place, start);
+  const [place, start] = [await reveal(".finder > button"), now()];
+  await timedTap(place, start);
   await expectSoon("the song to be there", `document.elementFromPoint(${place.x}, ${place.y}).closest(".song") !== null`);
-  await tap(place, start + 0.2);
+  await timedTap(place, start + 0.2);
   await expectSoon("the short list, and no click on the song", `${lists(5)} && clicks === 0`);
 }
 
 // A real fling may be over before the finger lands, so this sends the touchstart that one causes.
 async function tryStoppingAScroll() {
-  const place = await run(`(${reveal})(".route")`);
+  const place = await reveal(".route");
   const stopScroll = `{
     const target = document.querySelector(".route");
     const touches = [new Touch({ identifier: 0, target })];
     target.dispatchEvent(new TouchEvent("touchstart", { bubbles: true, cancelable: false, touches }));
     addEventListener("touchend", (event) => event.preventDefault(), { once: true, passive: false });
   }`;
-  await tap(place, now(), stopScroll);
+  await timedTap(place, now(), stopScroll);
   await expectSoon("no suggestion to be followed", areDown(""));
-  await tap(place, now());
+  await timedTap(place, now());
   await expectSoon("the next tap to follow one", areDown("AB"));
 }
 
@@ -54,17 +47,17 @@ async function tryStoppingAScroll() {
 async function tryTapsOnTheSwitchWithTheirClicks() {
   const letTheClickCome = `addEventListener("touchend", (event) => event.stopPropagation(), { once: true, capture: true })`;
   for (const [part, isOn] of [[".one-player input", true], [".one-player", false]]) {
-    await tap(await run(`(${reveal})("${part}")`), now(), letTheClickCome);
+    await timedTap(await reveal(part), now(), letTheClickCome);
     const isShown = `document.querySelector(".one-player input").checked === ${isOn}`;
     await expectSoon(`one flip from ${part}`, `${isShown} && localStorage.one_player === "${isOn}"`);
   }
 }
 
 await withPage(async () => {
-  await send("Emulation.setDeviceMetricsOverride", { width: 390, height: 600, deviceScaleFactor: 1, mobile: true });
+  await resize(390, 600, { mobile: true });
   await send("Emulation.setTouchEmulationEnabled", { enabled: true });
-  await run(`document.querySelector("[role=switch]").click()`);
-  await key("keyDown", "z", "KeyZ");
+  await flip("Ring forever");
+  await keyDown("z");
   await expectSoon("five suggestions", lists(5));
   await tryADoubleTapThatShortensTheList();
   await tryStoppingAScroll();
