@@ -1,13 +1,9 @@
 import test_tabs { BrowserTab, css, open_tab, wait }
 import ./amplifier { Speakers }
-import ./reading { chord, pedals_down, position, press_each, ringing_notes }
+import ./reading { advice, chord, pedals_down, places, position, press_each, ringing_notes }
 import ./silence { NoSpeakers }
 
 with test_tabs, Speakers = NoSpeakers {}
-
-fn places(tab: BrowserTab) -> List<Text> { tab.texts(css(".route .place")) }
-
-fn advice(tab: BrowserTab) -> Text { tab.texts(css(".summary")).join("") }
 
 fn choose(tab: BrowserTab, place: Str) { tab.click(css(".route .place", text: place)) }
 

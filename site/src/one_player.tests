@@ -1,7 +1,10 @@
 // The switch that keeps Melt into to the pedals that one player can hold.
 import test_tabs { BrowserTab, css, open_tab, wait }
 import ./amplifier { Speakers }
-import ./reading { chord, pedals_down, position, press_each, ringing_notes, tab_line }
+import ./reading {
+  advice, chord, chord_words, dismiss_no_sound_warning, pedals_down, places, position, press_each,
+  ringing_notes, show_all, tab_line,
+}
 import ./silence { NoSpeakers }
 
 with test_tabs, Speakers = NoSpeakers {}
@@ -9,9 +12,7 @@ with test_tabs, Speakers = NoSpeakers {}
 fn open_asking(grip_key: Str, root: Str, kind: Str) -> BrowserTab {
   tab = open_tab("/")
   tab.press(grip_key)
-
-  // The warning that there's no sound would cover some of the buttons.
-  tab.click(css(".toast button"))
+  dismiss_no_sound_warning(tab)
   tab.click("Ring forever")
   tab.click("Root {root}")
   tab.click(kind)
@@ -20,13 +21,8 @@ fn open_asking(grip_key: Str, root: Str, kind: Str) -> BrowserTab {
 
 // Returns the suggestions in short, as in "4 A+F" or "1".
 fn ways(tab: BrowserTab) -> List<Text> {
-  tab.texts(css(".route .place"))
-    .map(place => place.replace("Fret ", "").replace(" · no pedals", "").replace(" ·", ""))
+  places(tab).map(place => place.replace("Fret ", "").replace(" · no pedals", "").replace(" ·", ""))
 }
-
-fn show_all(tab: BrowserTab) -> Text { tab.texts(css(".finder > button")).join("") }
-
-fn advice(tab: BrowserTab) -> Text { tab.texts(css(".summary")).join("") }
 
 // Returns each mark on the fretboard with its fret, as in "1 at 3". A mark follows its fret's line.
 fn marks(tab: BrowserTab) -> List<Text> {
@@ -64,7 +60,7 @@ test "one player's first way to A minor slides there, and picks nothing" {
   tab.click(css(".route .place", text: "Fret 1 · E"))
   wait(1s)
   expect (position(tab), pedals_down(tab)) == ("Fret 1", "E")
-  expect tab.texts(css(".readout .words")) == ["A minor"]
+  expect chord_words(tab) == "A minor"
   wait(2500ms)
   expect ringing_notes(tab) == ""
 }

@@ -1,6 +1,6 @@
 import test_tabs { css, open_tab, wait }
 import ./amplifier { Speakers }
-import ./reading { chord, pedals_down, press_each, ringing_notes }
+import ./reading { chord, dismiss_no_sound_warning, pedals_down, press_each, ringing_notes }
 import ./silence { NoSpeakers }
 
 with test_tabs, Speakers = NoSpeakers {}
@@ -103,9 +103,7 @@ test "each of the guitar's own buttons works while another finger is down" {
   tab = open_tab("/")
   press_each(tab, "1 9")
   tab.press_in("Lever D", "enter")
-
-  // The warning that there's no sound would cover some of these.
-  tab.click(css(".toast button"))
+  dismiss_no_sound_warning(tab)
   (held, x) = each(("Bar", 2.0), ("Lever V", 40.0))
   tab.finger_down(held, x, 40.0)
 

@@ -4,7 +4,7 @@ import test_tabs { BrowserTab, css, open_tab, wait }
 import ./amplifier { Speakers }
 import ./copedent { OpenNote, Pull }
 import ./notes
-import ./reading { pedals_down, position, press_each, ringing_notes }
+import ./reading { pedals_down, places, position, press_each, ringing_notes }
 import ./silence { NoSpeakers }
 
 with test_tabs, Speakers = NoSpeakers {}
@@ -101,8 +101,7 @@ fn take_step(step: Step, tab: BrowserTab, edit model: Model) {
       model.open_notes[string - 1] = note
     }
     :choose(row) => {
-      places = tab.texts(css(".route .place"))
-      place = places.get(row) else return
+      place = places(tab).get(row) else return
       model.obey(place, tab.texts(css(".route .steps"))[row])
       tab.press_in(css("li:nth-child({row + 1}) .route"), "enter")
       wait(1100ms)
@@ -139,8 +138,7 @@ test "the page agrees with a plain model of the guitar" {
     expect pedals_down(tab)
       == Pedal.all.filter(pedal => model.down.has(pedal)).map(pedal => pedal.letter).join("")
 
-    distances =
-      tab.texts(css(".route .place")).map(place => (numbers_in(place)[0] - model.fret).abs())
+    distances = places(tab).map(place => (numbers_in(place)[0] - model.fret).abs())
     expect distances == distances.sorted()
   }
 }

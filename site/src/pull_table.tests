@@ -1,6 +1,6 @@
 import test_tabs { css, open_tab }
 import ./amplifier { Speakers }
-import ./reading { chord, pedals_down, ringing_notes }
+import ./reading { chord, pedals_down, places, ringing_notes }
 import ./silence { NoSpeakers }
 
 with test_tabs, Speakers = NoSpeakers {}
@@ -30,7 +30,7 @@ test "suggestions use the edited table" {
   tab = open_tab("/")
   tab.press("z")
   tab.type("Pedal B on string 10", "+2")
-  expect tab.texts(css(".route .place"))[0] == "Fret 3 · B"
+  expect places(tab)[0] == "Fret 3 · B"
   expect tab.texts(css("li:first-child .tones span")) == ["C", "G", "E"]
 }
 

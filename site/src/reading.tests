@@ -1,7 +1,23 @@
-// Reads the page back, for the tests of each of its parts.
-import test_tabs { BrowserTab, css }
+// Reads the page back, and takes the steps that the tests of several of its parts share.
+import test_tabs { BrowserTab, css, open_blank_tab }
+
+// The first press brings a warning that there's no sound, which would cover some of the buttons.
+pub fn dismiss_no_sound_warning(tab: BrowserTab) { tab.click(css(".toast button")) }
+
+// Nothing is ringing, and the warning has come and gone.
+pub fn open_on_touch_screen(width: Int, height: Int) -> BrowserTab {
+  tab = open_blank_tab()
+  tab.add_touch_screen()
+  tab.resize(width, height)
+  tab.visit("/")
+  tab.press("x")
+  dismiss_no_sound_warning(tab)
+  tab
+}
 
 pub fn chord(tab: BrowserTab) -> Text { tab.texts(css(".symbol")).join("") }
+
+pub fn chord_words(tab: BrowserTab) -> Text { tab.texts(css(".readout .words")).join("") }
 
 pub fn position(tab: BrowserTab) -> Text { tab.texts(css(".position")).join("") }
 
@@ -20,6 +36,17 @@ pub fn point_at_fret(tab: BrowserTab, fret: Int, beyond: F64 = 0.0) {
 pub fn pedals_down(tab: BrowserTab) -> Text {
   tab.texts(css(".pedal[aria-pressed=true] .plate")).join("")
 }
+
+// Returns the chord that's asked for under Melt into.
+pub fn heading(tab: BrowserTab) -> Text { tab.texts(css(".finder h2 em")).join("") }
+
+pub fn advice(tab: BrowserTab) -> Text { tab.texts(css(".summary")).join("") }
+
+// Returns each suggestion's fret and pedals, as in "Fret 3 · A+B".
+pub fn places(tab: BrowserTab) -> List<Text> { tab.texts(css(".route .place")) }
+
+// Returns the words on the button that lengthens the list, or shortens it again.
+pub fn show_all(tab: BrowserTab) -> Text { tab.texts(css(".finder > button")).join("") }
 
 pub fn song_names(tab: BrowserTab) -> Text { tab.texts(css(".column .name")).join(" ") }
 

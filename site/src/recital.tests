@@ -1,6 +1,9 @@
-import test_tabs { BrowserTab, css, open_blank_tab, open_tab, wait }
+import test_tabs { BrowserTab, css, open_tab, wait }
 import ./amplifier { Speakers }
-import ./reading { chord, pedals_down, position, press_each, ringing_notes, song_column }
+import ./reading {
+  chord, chord_words, heading, open_on_touch_screen, pedals_down, position, press_each,
+  ringing_notes, song_column,
+}
 import ./silence { NoSpeakers }
 
 with test_tabs, Speakers = NoSpeakers {}
@@ -13,8 +16,6 @@ fn open_with(song: Str) -> BrowserTab {
 }
 
 fn sounding(tab: BrowserTab) -> Text { "{chord(tab)} at {position(tab)} {pedals_down(tab)}".trim() }
-
-fn words(tab: BrowserTab) -> Text { tab.texts(css(".readout .words")).join("") }
 
 // Returns each ringing string with its seconds left, to the nearest one, as in "3:15 4:9".
 fn seconds_left(tab: BrowserTab) -> Text {
@@ -68,19 +69,19 @@ test "a rest mutes everything, and leaves the bar and the pedals" {
 test "the page names a chord as the song does, and Melt into keeps its own" {
   tab = open_with("G Em Am7 D7 G C6@3")
   tab.click(song_column(3))
-  expect (sounding(tab), words(tab)) == ("Am7 at Fret 3 AB", "A minor seventh, or C6")
+  expect (sounding(tab), chord_words(tab)) == ("Am7 at Fret 3 AB", "A minor seventh, or C6")
   tab.click(song_column(6))
-  expect (sounding(tab), words(tab)) == ("C6 at Fret 3 AB", "C sixth, or Am7")
-  expect tab.texts(css(".finder h2 em")) == ["C major"]
+  expect (sounding(tab), chord_words(tab)) == ("C6 at Fret 3 AB", "C sixth, or Am7")
+  expect heading(tab) == "C major"
 }
 
 test "the page spells a chord as the song does" {
   tab = open_with("Gb F#")
   tab.click(song_column(1))
   wait(1s)
-  expect (chord(tab), words(tab), ringing_notes(tab)) == ("G♭", "G♭ major", "B♭ G♭ D♭")
+  expect (chord(tab), chord_words(tab), ringing_notes(tab)) == ("G♭", "G♭ major", "B♭ G♭ D♭")
   tab.click(song_column(2))
-  expect (chord(tab), words(tab), ringing_notes(tab)) == ("F♯", "F♯ major", "A♯ F♯ C♯")
+  expect (chord(tab), chord_words(tab), ringing_notes(tab)) == ("F♯", "F♯ major", "A♯ F♯ C♯")
 }
 
 test "the song's name lasts through a pedal, but not through a silence or a choice under Melt into" {
@@ -100,18 +101,6 @@ test "the song's name lasts through a pedal, but not through a silence or a choi
   }
 
   expect chord(tab) == "F♯"
-}
-
-fn open_on_touch_screen(width: Int, height: Int) -> BrowserTab {
-  tab = open_blank_tab()
-  tab.add_touch_screen()
-  tab.resize(width, height)
-  tab.visit("/")
-  tab.press("x")
-
-  // The warning that there's no sound would cover some of the columns.
-  tab.click(css(".toast button"))
-  tab
 }
 
 test "a finger chooses a column as it lifts, whether or not another is down" {

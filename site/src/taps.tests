@@ -1,27 +1,23 @@
-// The finder's buttons take a tap, whatever the other fingers are doing.
-import test_tabs { BrowserTab, css, open_blank_tab, wait }
+// What fingers do on a touch screen, in three parts: taps under Melt into, a finger on the bar, and
+// where the keys go after a touch. recital.tests has the taps on the tab's columns.
+import test_tabs { BrowserTab, css, wait }
 import ./amplifier { Speakers }
-import ./reading { chord, pedals_down, position, press_each, ringing_notes, song_column }
+import ./reading {
+  chord, heading, open_on_touch_screen, pedals_down, position, press_each, ringing_notes, show_all,
+  song_column,
+}
 import ./silence { NoSpeakers }
 
 with test_tabs, Speakers = NoSpeakers {}
 
 fn open_with_high_grip(width: Int = 1280, height: Int = 800) -> BrowserTab {
-  tab = open_blank_tab()
-  tab.add_touch_screen()
-  tab.resize(width, height)
-  tab.visit("/")
+  tab = open_on_touch_screen(width, height)
   tab.press("q")
-
-  // The warning that there's no sound would cover some of the buttons.
-  tab.click(css(".toast button"))
   tab.click("Ring forever")
   tab
 }
 
 fn suggestion(place: Str) -> Text { css(".route", showing: place) }
-
-fn heading(tab: BrowserTab) -> Text { tab.texts(css(".finder h2 em")).join("") }
 
 fn tap_with(tab: BrowserTab, target: Str, finger: Int) {
   tab.finger_down(target, 20.0, 15.0, finger)
@@ -32,6 +28,8 @@ fn tap_with(tab: BrowserTab, target: Str, finger: Int) {
 fn along(tab: BrowserTab, fret: Int) -> F64 {
   tab.bounding_boxes(css(".fret"))[fret].x - tab.bounding_box("Bar").x
 }
+
+// The buttons and the switch under Melt into take a tap, whatever the other fingers are doing.
 
 test "a second finger follows a suggestion, and the held pedal still lifts with the first" {
   set_time_limit(120s)
@@ -61,15 +59,6 @@ test "a second finger chooses a root, Show all and a kind of chord" {
   expect tab.is_visible("Show the nearest 5")
   tap_with(tab, "minor", finger: 2)
   expect (heading(tab), pedals_down(tab)) == ("D minor", "A")
-}
-
-test "lifting a finger that rested on the bar lets a suggestion's slide finish" {
-  tab = open_with_high_grip()
-  tab.finger_down("Bar", along(tab, 3), 50.0)
-  tap_with(tab, suggestion("Fret 8 · no pedals"), finger: 2)
-  tab.finger_up()
-  wait(1s)
-  expect (position(tab), chord(tab)) == ("Fret 8", "C")
 }
 
 test "a swipe from a suggestion scrolls a phone's page, and chooses nothing" {
@@ -180,6 +169,61 @@ test "a double tap follows only the suggestion that it began on, and a later tap
   expect (position(tab), pedals_down(tab)) == (expected, "FV")
 }
 
+test "a tap on One player or its words flips it once, and the other finger keeps what it holds" {
+  set_time_limit(120s)
+  (target, x) = each((Text("One player"), 10.0), (css(".one-player"), 70.0))
+  is_pedal_held = each(false, true)
+  tab = open_with_high_grip()
+  if is_pedal_held { tab.finger_down("Pedal B", 40.0, 40.0) }
+  for is_on in [true, false] {
+    tab.finger_down(target, x, 10.0, finger: 2)
+    tab.finger_up(finger: 2)
+    wait(600ms)
+    expect tab.is_checked("One player") == is_on
+    expect show_all(tab) == if is_on { "Show all 8" } else { "Show all 16" }
+    expect pedals_down(tab) == if is_pedal_held { "B" } else { "" }
+  }
+}
+
+test "a swipe or an interrupted touch leaves One player, and a key still flips it after a tap" {
+  set_time_limit(120s)
+  tab = open_with_high_grip()
+  label = css(".one-player")
+  tab.finger_down(label, 10.0, 15.0)
+  tab.finger_move(label, 70.0, 15.0)
+  tab.finger_up()
+  tab.finger_down(label, 10.0, 15.0)
+  tab.cancel_touch()
+  expect not tab.is_checked("One player") and show_all(tab) == "Show all 16"
+  tap_with(tab, label, finger: 1)
+  expect tab.is_checked("One player")
+  tab.press_in("One player", "space")
+  expect not tab.is_checked("One player") and show_all(tab) == "Show all 16"
+}
+
+test "if One player comes on during a tap, the suggestion is followed only if it can be held" {
+  set_time_limit(120s)
+  (place, expected) =
+    each(("Fret 4 · A+E+V", ("Fret 3", "")), ("Fret 8 · no pedals", ("Fret 8", "")))
+  tab = open_with_high_grip()
+  tab.finger_down(suggestion(place), 20.0, 15.0)
+  tap_with(tab, css(".one-player"), finger: 2)
+  tab.finger_up()
+  wait(1s)
+  expect tab.is_checked("One player") and (position(tab), pedals_down(tab)) == expected
+}
+
+// A finger on the bar shares it with a suggestion's slide.
+
+test "lifting a finger that rested on the bar lets a suggestion's slide finish" {
+  tab = open_with_high_grip()
+  tab.finger_down("Bar", along(tab, 3), 50.0)
+  tap_with(tab, suggestion("Fret 8 · no pedals"), finger: 2)
+  tab.finger_up()
+  wait(1s)
+  expect (position(tab), chord(tab)) == ("Fret 8", "C")
+}
+
 test "a finger takes the bar from a suggestion by moving, and not by trembling or leaving" {
   set_time_limit(120s)
   (pause, is_interrupted) = each((0ms, false), (100ms, true), (1s, false))
@@ -203,51 +247,7 @@ test "a finger that has the bar moves it by the least amount" {
   expect position(tab).starts_with("Fret 3 +")
 }
 
-fn listing(tab: BrowserTab) -> Text { tab.texts(css(".finder > button")).join("") }
-
-test "a tap on One player or its words flips it once, and the other finger keeps what it holds" {
-  set_time_limit(120s)
-  (target, x) = each((Text("One player"), 10.0), (css(".one-player"), 70.0))
-  is_pedal_held = each(false, true)
-  tab = open_with_high_grip()
-  if is_pedal_held { tab.finger_down("Pedal B", 40.0, 40.0) }
-  for is_on in [true, false] {
-    tab.finger_down(target, x, 10.0, finger: 2)
-    tab.finger_up(finger: 2)
-    wait(600ms)
-    expect tab.is_checked("One player") == is_on
-    expect listing(tab) == if is_on { "Show all 8" } else { "Show all 16" }
-    expect pedals_down(tab) == if is_pedal_held { "B" } else { "" }
-  }
-}
-
-test "a swipe or an interrupted touch leaves One player, and a key still flips it after a tap" {
-  set_time_limit(120s)
-  tab = open_with_high_grip()
-  label = css(".one-player")
-  tab.finger_down(label, 10.0, 15.0)
-  tab.finger_move(label, 70.0, 15.0)
-  tab.finger_up()
-  tab.finger_down(label, 10.0, 15.0)
-  tab.cancel_touch()
-  expect not tab.is_checked("One player") and listing(tab) == "Show all 16"
-  tap_with(tab, label, finger: 1)
-  expect tab.is_checked("One player")
-  tab.press_in("One player", "space")
-  expect not tab.is_checked("One player") and listing(tab) == "Show all 16"
-}
-
-test "if One player comes on during a tap, the suggestion is followed only if it can be held" {
-  set_time_limit(120s)
-  (place, expected) =
-    each(("Fret 4 · A+E+V", ("Fret 3", "")), ("Fret 8 · no pedals", ("Fret 8", "")))
-  tab = open_with_high_grip()
-  tab.finger_down(suggestion(place), 20.0, 15.0)
-  tap_with(tab, css(".one-player"), finger: 2)
-  tab.finger_up()
-  wait(1s)
-  expect tab.is_checked("One player") and (position(tab), pedals_down(tab)) == expected
-}
+// A tap gives the keys back to the guitar, and a swipe or a drag doesn't.
 
 const first_song = "G Em C D7 G"
 
