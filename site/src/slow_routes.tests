@@ -4,8 +4,9 @@ import ./chords { Chord }
 import ./copedent { Copedent, StringNumber, all_strings }
 import ./necks { Neck }
 import ./pedals { Pedals }
+import ./random_inputs { any_chord, any_table }
 import ./routes { Route, Search }
-import ./slow_song { any_chord, any_table, is_holdable }
+import ./slow_pedals { is_holdable }
 import ./steel { Fret }
 
 // Returns the way on all the strings that fit the chord here, if those are enough to make it.

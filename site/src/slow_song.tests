@@ -1,18 +1,11 @@
 // A slow, plain model of a song's rules. It shares only the tables of pulls and of chords' tones.
-import random
-import ./chords { Chord, Quality }
-import ./copedent { Copedent, OpenNote, Pull, StringNumber }
-import ./necks { Neck }
-import ./notes { PitchClass }
-import ./pedals { Pedal, Pedals }
+import ./chords { Chord }
+import ./copedent { Copedent }
+import ./pedals { Pedals }
+import ./slow_pedals { is_holdable }
 import ./steel { Fret }
 import ./string_sets { StringSet }
 import ./voicings { Voicing }
-
-pub fn is_holdable(down: Pedals) -> Bool {
-  letters = down.list().map(pedal => pedal.letter).join("")
-  ["AC", "DG", "EF", "EV", "FV"].all(pair => not (letters.has(pair[0]) and letters.has(pair[1])))
-}
 
 // Returns, for each of the 1,024 choices of strings, whether it makes the chord.
 fn makes(table: Copedent, chord: Chord, fret: Fret, down: Pedals) -> List<Bool> {
@@ -48,24 +41,4 @@ pub fn fair_ways(table: Copedent, grip: StringSet, chord: Chord, pin: Fret?) -> 
 
   fewest = ways.map(way => (way.strings.bits ^ grip.bits).count_ones()).min()
   ways.filter(way => (way.strings.bits ^ grip.bits).count_ones() == fewest)
-}
-
-// Some of these are standard, and some have so many edits that little of that is left.
-pub fn any_table(edit rng: random.Rng, neck: Neck) -> Copedent {
-  var table = neck.standard_copedent()
-  for _ in 0..[0, 2, 10, 60][rng.below(4)] {
-    string = StringNumber(1 + rng.below(10))
-    table.set_pull(Pedal.all[rng.below(8)], string, Pull([0, rng.below(25) - 12][rng.below(2)]))
-    if rng.below(5) == 0 { table.tune(string, OpenNote(36 + rng.below(37))) }
-  }
-
-  table
-}
-
-pub fn any_chord(edit rng: random.Rng) -> Chord {
-  Chord { root: PitchClass(rng.below(12)), quality: Quality.all[rng.below(Quality.all.size)] }
-}
-
-pub fn any_pin(edit rng: random.Rng) -> Fret? {
-  if rng.below(3) == 0 { Fret(rng.below(25)) } else { none }
 }

@@ -1,7 +1,8 @@
 import random
 import ./grips { Grip }
 import ./necks { Neck }
-import ./slow_song { any_chord, any_pin, any_table, fair_ways }
+import ./random_inputs { any_chord, any_pin, any_table }
+import ./slow_song { fair_ways }
 import ./voicings { Voicing }
 
 const e9 = Neck.e9.standard_copedent()
