@@ -5,163 +5,57 @@ import ./pedals { Pedal, Pedals }
 const rate = 16_000.0
 const e9 = Neck.e9.standard_copedent()
 
-// Plays for about a second, and returns the second half of the left channel.
-fn listen(
-  edit synth: Synth,
+const blocks_a_second = 125
+
+// Each passage is what the synthesizer is told, and how many blocks it then plays.
+data Passage {
   guitar: Steel,
   copedent: Copedent = e9,
   volume: F64 = 0.8,
   has_vibrato: Bool = false,
-) -> List<F64> {
-  synth.follow(Controls { cues: cues(guitar, copedent), volume, has_vibrato })
-  var heard = List<F64>(), block = List.filled(256, F32(0.0))
-  for _ in 0..128 {
-    synth.fill(edit block)
-    for i in 0..256 by 2 { heard.push(F64(block[i])) }
-  }
-
-  heard[heard.size / 2..]
+  blocks: Int = blocks_a_second,
 }
-
-fn strength(samples: [F64], hz: F64) -> F64 {
-  var across = 0.0, up = 0.0
-  for i, sample in samples {
-    across += sample * (tau * hz * F64(i) / rate).cos()
-    up += sample * (tau * hz * F64(i) / rate).sin()
-  }
-
-  (across * across + up * up).sqrt() / F64(samples.size)
-}
-
-// Whether there's a strong tone whose peak is within about three cents of this frequency.
-fn has_tone(samples: [F64], hz: F64) -> Bool {
-  here = strength(samples, hz)
-  here > 0.004 and here > strength(samples, hz * 1.0035) and here > strength(samples, hz / 1.0035)
-}
-
-test "a pedal bends the sound of its own string, and leaves the other alone" {
-  (b, c_sharp, e) = (246.94, 277.18, 329.63)
-  var synth = Synth(rate), guitar = Steel(0)
-  guitar.pick(4)
-  guitar.pick(5)
-  open = listen(edit synth, guitar)
-  expect has_tone(open, e) and has_tone(open, b) and not has_tone(open, c_sharp)
-
-  guitar.set_pedals(Pedals([:a]))
-  bent = listen(edit synth, guitar)
-  expect has_tone(bent, e) and has_tone(bent, c_sharp) and not has_tone(bent, b)
-
-  guitar.set_pedals(Pedals {})
-  released = listen(edit synth, guitar)
-  expect has_tone(released, e) and has_tone(released, b) and not has_tone(released, c_sharp)
-}
-
-test "each of the ten strings sounds its own pitch" {
-  open_hz = [369.99, 311.13, 415.3, 329.63, 246.94, 207.65, 185.0, 164.81, 146.83, 123.47]
-  for string in all_strings {
-    var synth = Synth(rate), guitar = Steel(0)
-    guitar.pick(string)
-    expect has_tone(listen(edit synth, guitar), open_hz[string - 1])
-  }
-}
-
-test "a pedal or the bar bends a string without striking it again" {
-  var synth = Synth(rate), guitar = Steel(5)
-  guitar.pick(4)
-  first = strength(listen(edit synth, guitar), 440.0)
-  if each(true, false) { guitar.set_pedals(Pedals([:f])) } else { guitar.move_bar(600) }
-  bent = listen(edit synth, guitar)
-  expect has_tone(bent, 466.16) and strength(bent, 466.16) < 0.9 * first
-}
-
-test "the bar is heard on the frets and between them" {
-  var synth = Synth(rate), guitar = Steel(5)
-  guitar.pick(4)
-  expect has_tone(listen(edit synth, guitar), 440.0)
-  guitar.move_bar(550)
-  expect has_tone(listen(edit synth, guitar), 452.89)
-}
-
-test "vibrato changes the sound, and leaves it in tune" {
-  var plain = Synth(rate), wavering = Synth(rate), guitar = Steel(5)
-  guitar.pick(4)
-  heard = listen(edit wavering, guitar, has_vibrato: true)
-  expect has_tone(heard, 440.0) and heard != listen(edit plain, guitar)
-}
-
-test "it's silent before a pick, after a mute, and with the volume off" {
-  var synth = Synth(rate), guitar = Steel(5)
-  expect listen(edit synth, guitar).all(sample => sample == 0.0)
-  guitar.pick(4)
-  expect listen(edit synth, guitar, volume: 0.0).all(sample => sample == 0.0)
-  expect listen(edit synth, guitar).any(sample => sample.abs() > 0.02)
-  guitar.mute(4)
-  _ = listen(edit synth, guitar)
-  expect listen(edit synth, guitar).all(sample => sample.abs() < 0.001)
-}
-
-test "a string grows quieter as its time runs out, and is heard until then" {
-  var held = Synth(rate), fading = Synth(rate), guitar = Steel(5)
-  guitar.pick(4)
-  full = strength(listen(edit held, guitar), 440.0)
-  guitar.fade(14_000)
-  expect 0.05 * full < strength(listen(edit fading, guitar), 440.0) < 0.2 * full
-}
-
-test "the wildest table at full volume stays within the speaker's range" {
-  var copedent = copy e9, synth = Synth(rate), guitar = Steel(24)
-  is_raised = each(true, false)
-  for string in all_strings {
-    guitar.pick(string)
-    for pedal in Pedal.all {
-      copedent.set_pull(pedal, string, if is_raised { 12 } else { -12 })
-    }
-  }
-
-  expect listen(edit synth, guitar, copedent, volume: 1.0).all(sample => sample.abs() < 1.0)
-  guitar.set_pedals(Pedals(Pedal.all))
-  expect listen(edit synth, guitar, copedent, volume: 1.0).all(sample => sample.abs() < 1.0)
-}
-
-test "picking a ringing string gives it the same attack as the first pick did" {
-  var synth = Synth(rate), guitar = Steel(5)
-  guitar.pick(4)
-  first = strength(listen(edit synth, guitar), 440.0)
-  expect strength(listen(edit synth, guitar), 440.0) < 0.9 * first
-  guitar.pick(4)
-  expect 0.95 * first < strength(listen(edit synth, guitar), 440.0) < 1.05 * first
-}
-
-// Each passage is what the synthesizer is told, and how many blocks it then plays.
-data Passage { guitar: Steel, copedent: Copedent = e9, blocks: Int }
-
-const blocks_a_second = 125
 
 // `dry` is the strings before the amplifier, whose reverb would blur a click or a pitch.
-data Recording { left: List<F64> = [], right: List<F64> = [], dry: List<F64> = [] }
+data Recording {
+  synth: Synth = Synth(rate),
+  left: List<F64> = [],
+  right: List<F64> = [],
+  dry: List<F64> = [],
+}
 
+fn Recording.add(edit self, passage: Passage) {
+  Passage { guitar, copedent, volume, has_vibrato, blocks } = passage
+  @synth.follow(Controls { cues: cues(guitar, copedent), volume, has_vibrato })
+  var block = List.filled(256, F32(0.0))
+  for _ in 0..blocks {
+    @synth.fill(edit block)
+    @dry.extend(@synth.mix)
+    for i in 0..256 by 2 {
+      @left.push(F64(block[i]))
+      @right.push(F64(block[i + 1]))
+    }
+  }
+}
+
+// Any other strings are muted throughout.
 fn record(passages: [Passage], strings: [StringNumber] = all_strings) -> Recording {
-  var synth = Synth(rate), heard = Recording {}, block = List.filled(256, F32(0.0))
+  var heard = Recording {}
   for passage in passages {
     var guitar = copy passage.guitar
     guitar.mute_all_but(strings)
-    synth.follow(Controls { cues: cues(guitar, passage.copedent), volume: 0.8, has_vibrato: false })
-    for _ in 0..passage.blocks {
-      synth.fill(edit block)
-      heard.dry.extend(synth.mix)
-      for i in 0..256 by 2 {
-        heard.left.push(F64(block[i]))
-        heard.right.push(F64(block[i + 1]))
-      }
-    }
+    heard.add(Passage { ..passage, guitar })
   }
 
   heard
 }
 
-// Returns the strength and phase of a tone over the eighth of a second that ends at this sample.
-fn tone_before(end: Int, samples: [F64], hz: F64) -> (F64, F64) {
-  size = 2000
+// These are in samples. The shorter is for a tone that has only just settled.
+const half_a_second = 8000
+const an_eighth_of_a_second = 2000
+
+// Returns the strength and phase of a tone over the samples that come just before `end`.
+fn tone_before(end: Int, samples: [F64], hz: F64, size: Int = an_eighth_of_a_second) -> (F64, F64) {
   var across = 0.0, up = 0.0
   for i in end - size..end {
     tapered = samples[i] * (1.0 - (tau * F64(end - i) / F64(size)).cos())
@@ -170,6 +64,121 @@ fn tone_before(end: Int, samples: [F64], hz: F64) -> (F64, F64) {
   }
 
   (across.hypot(up) / F64(size), across.atan2(up))
+}
+
+// The next three are about the left channel's last half second.
+fn Recording.ending(self) -> [F64] { @left[@left.size - half_a_second..] }
+
+fn Recording.strength(self, hz: F64) -> F64 {
+  tone_before(half_a_second, @ending(), hz, size: half_a_second).0
+}
+
+// Whether there's a strong tone whose peak is within about three cents of this frequency.
+fn Recording.has_tone(self, hz: F64) -> Bool {
+  here = @strength(hz)
+  here > 0.004 and here > @strength(hz * 1.0035) and here > @strength(hz / 1.0035)
+}
+
+test "a pedal bends the sound of its own string, and leaves the other alone" {
+  (b, c_sharp, e) = (246.94, 277.18, 329.63)
+  var guitar = Steel(0)
+  guitar.pick(4)
+  guitar.pick(5)
+  var heard = record([Passage { guitar }])
+  expect heard.has_tone(e) and heard.has_tone(b) and not heard.has_tone(c_sharp)
+
+  guitar.set_pedals(Pedals([:a]))
+  heard.add(Passage { guitar })
+  expect heard.has_tone(e) and heard.has_tone(c_sharp) and not heard.has_tone(b)
+
+  guitar.set_pedals(Pedals {})
+  heard.add(Passage { guitar })
+  expect heard.has_tone(e) and heard.has_tone(b) and not heard.has_tone(c_sharp)
+}
+
+test "each of the ten strings sounds its own pitch" {
+  open_hz = [369.99, 311.13, 415.3, 329.63, 246.94, 207.65, 185.0, 164.81, 146.83, 123.47]
+  for string in all_strings {
+    var guitar = Steel(0)
+    guitar.pick(string)
+    expect record([Passage { guitar }]).has_tone(open_hz[string - 1])
+  }
+}
+
+test "a pedal or the bar bends a string without striking it again" {
+  var guitar = Steel(5)
+  guitar.pick(4)
+  var heard = record([Passage { guitar }])
+  first = heard.strength(440.0)
+  if each(true, false) { guitar.set_pedals(Pedals([:f])) } else { guitar.move_bar(600) }
+  heard.add(Passage { guitar })
+  expect heard.has_tone(466.16) and heard.strength(466.16) < 0.9 * first
+}
+
+test "the bar is heard on the frets and between them" {
+  var guitar = Steel(5)
+  guitar.pick(4)
+  var heard = record([Passage { guitar }])
+  expect heard.has_tone(440.0)
+  guitar.move_bar(550)
+  heard.add(Passage { guitar })
+  expect heard.has_tone(452.89)
+}
+
+test "vibrato changes the sound, and leaves it in tune" {
+  var guitar = Steel(5)
+  guitar.pick(4)
+  wavering = record([Passage { guitar, has_vibrato: true }])
+  expect wavering.has_tone(440.0) and wavering.ending() != record([Passage { guitar }]).ending()
+}
+
+test "it's silent before a pick, after a mute, and with the volume off" {
+  var guitar = Steel(5)
+  var heard = record([Passage { guitar }])
+  expect heard.ending().all(sample => sample == 0.0)
+  guitar.pick(4)
+  heard.add(Passage { guitar, volume: 0.0 })
+  expect heard.ending().all(sample => sample == 0.0)
+  heard.add(Passage { guitar })
+  expect heard.ending().any(sample => sample.abs() > 0.02)
+  guitar.mute(4)
+  heard.add(Passage { guitar, blocks: 2 * blocks_a_second })
+  expect heard.ending().all(sample => sample.abs() < 0.001)
+}
+
+test "a string grows quieter as its time runs out, and is heard until then" {
+  var guitar = Steel(5)
+  guitar.pick(4)
+  full = record([Passage { guitar }]).strength(440.0)
+  guitar.fade(14_000)
+  expect 0.05 * full < record([Passage { guitar }]).strength(440.0) < 0.2 * full
+}
+
+test "the wildest table at full volume stays within the speaker's range" {
+  var copedent = copy e9, guitar = Steel(24)
+  is_raised = each(true, false)
+  for string in all_strings {
+    guitar.pick(string)
+    for pedal in Pedal.all {
+      copedent.set_pull(pedal, string, if is_raised { 12 } else { -12 })
+    }
+  }
+
+  open = Passage { guitar, copedent, volume: 1.0 }
+  guitar.set_pedals(Pedals(Pedal.all))
+  expect record([open, Passage { ..open, guitar }]).left.all(sample => sample.abs() < 1.0)
+}
+
+test "picking a ringing string gives it the same attack as the first pick did" {
+  var guitar = Steel(5)
+  guitar.pick(4)
+  var heard = record([Passage { guitar }])
+  first = heard.strength(440.0)
+  heard.add(Passage { guitar })
+  expect heard.strength(440.0) < 0.9 * first
+  guitar.pick(4)
+  heard.add(Passage { guitar })
+  expect 0.95 * first < heard.strength(440.0) < 1.05 * first
 }
 
 // Returns how a tone ends, in decibels above the same tone in another recording, in the worse ear.
@@ -189,7 +198,7 @@ test "a string that's bent onto another's note doesn't cancel it, however long t
 
   // The second time, both have been picked again.
   for _ in 0..2 {
-    passages.push(Passage { guitar, blocks: blocks_a_second })
+    passages.push(Passage { guitar })
     together = record(passages)
     for string in [other, 4] {
       expect decibels_above(together, record(passages, [string]), hz) > -3.0
@@ -221,7 +230,7 @@ fn ending_on_c(seed: u32, strings: [StringNumber]) -> List<Passage> {
     passages.push(Passage { guitar, copedent, blocks: rng.below(2) * rng.below(30) })
   }
 
-  passages + [Passage { guitar, copedent, blocks: blocks_a_second }]
+  passages + [Passage { guitar, copedent }]
 }
 
 fn final_hz(passages: [Passage], string: StringNumber) -> F64 {
@@ -231,7 +240,7 @@ fn final_hz(passages: [Passage], string: StringNumber) -> F64 {
 
 // A tone that's off its pitch drifts in phase between one eighth of a second and the next.
 fn cents_off(samples: [F64], hz: F64) -> F64 {
-  earlier = tone_before(samples.size - 2000, samples, hz).1
+  earlier = tone_before(samples.size - an_eighth_of_a_second, samples, hz).1
   turns = (tone_before(samples.size, samples, hz).1 - earlier) / tau
   1200.0 * (1.0 + (turns - turns.round()) * 8.0 / hz).log2()
 }
@@ -306,7 +315,7 @@ test "all ten strings keep their note, when they come to it from eight octaves a
 
   first = Passage { guitar, copedent, blocks: 30 }
   guitar.set_pedals(Pedals {})
-  passages = [first, Passage { guitar, copedent, blocks: blocks_a_second }]
+  passages = [first, Passage { guitar, copedent }]
   (together, hz) = (record(passages), final_hz(passages, 1))
   expect decibels_above(together, record(passages, [1]), hz) > 15.0
   expect cents_off(together.dry, hz).abs() < 1.0
