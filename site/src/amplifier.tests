@@ -1,4 +1,4 @@
-import test_tabs { css, open_tab, wait }
+import test_tabs { BrowserTab, css, open_tab, wait }
 import ./reading { chord, position, ringing_notes }
 import ./silence { NoSpeakers }
 
@@ -34,6 +34,20 @@ test "the volume slider keeps its arrow keys" {
   tab = open_tab("/")
   tab.press_in("Volume", "right")
   expect (tab.value("Volume"), position(tab)) == ("81", "Fret 3")
+}
+
+fn settings(tab: BrowserTab) -> (Bool, Bool, Text) {
+  (tab.is_checked("Ring forever"), tab.is_checked("Bar vibrato"), tab.value("Volume"))
+}
+
+test "Ring forever, Bar vibrato and Volume aren't saved" {
+  tab = open_tab("/")
+  tab.click("Ring forever")
+  tab.click("Bar vibrato")
+  tab.type("Volume", "30")
+  expect settings(tab) == (true, false, "30")
+  tab.reload()
+  expect settings(tab) == (false, true, "80") and tab.stored_keys(:local) == []
 }
 
 test "a browser with no sound says so once, and still names chords" {

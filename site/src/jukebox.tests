@@ -1,7 +1,7 @@
 import test_tabs { open_tab, wait }
 import ./amplifier { Speakers }
 import ./necks { Neck }
-import ./reading { chord, pedals_down, position }
+import ./reading { chord, pedals_down, position, song_names }
 import ./silence { NoSpeakers }
 
 with test_tabs, Speakers = NoSpeakers {}
@@ -48,4 +48,16 @@ test "the tune gives way to someone who starts playing, and can be started again
   tab.click("Play me a tune")
   wait(1300ms)
   expect chord(tab) == "Em"
+}
+
+test "the tune plays on through an edit to the table and to the song" {
+  set_time_limit(120s)
+  tab = open_tab("/")
+  tab.click("Play me a tune")
+  wait(500ms)
+  tab.type("Lever G on string 1", "+2")
+  tab.type("Chords", "C F")
+  wait(800ms)
+  expect tab.is_visible("Stop the tune") and chord(tab) == "Em"
+  expect (tab.value("Lever G on string 1"), song_names(tab)) == ("2", "C F")
 }

@@ -1,6 +1,8 @@
 import test_tabs { css, open_tab, wait }
 import ./amplifier { Speakers }
-import ./reading { chord, dismiss_no_sound_warning, pedals_down, press_each, ringing_notes }
+import ./reading {
+  chord, chord_words, dismiss_no_sound_warning, pedals_down, press_each, ringing_notes,
+}
 import ./silence { NoSpeakers }
 
 with test_tabs, Speakers = NoSpeakers {}
@@ -41,6 +43,30 @@ test "a tap or Enter latches a pedal, and another releases it" {
   expect pedals_down(tab) == "BF"
   tab.click("Release all")
   expect pedals_down(tab) == ""
+}
+
+test "letting go of a latched pedal's key lifts that pedal, and leaves one that's held" {
+  tab = open_tab("/")
+  tab.press("q")
+  dismiss_no_sound_warning(tab)
+  tab.click("Pedal B")
+  tab.key_down("a")
+  expect pedals_down(tab) == "AB"
+  tab.press("b")
+  expect (pedals_down(tab), chord_words(tab)) == ("A", "E minor")
+}
+
+test "Release all lifts a pedal that a key is holding, and it stays up as the key repeats" {
+  tab = open_tab("/")
+  tab.press("q")
+  dismiss_no_sound_warning(tab)
+  tab.key_down("a")
+  expect pedals_down(tab) == "A"
+  tab.click("Release all")
+  for _ in 0..3 {
+    expect (pedals_down(tab), chord_words(tab)) == ("", "G major")
+    tab.key_repeat("a")
+  }
 }
 
 test "a long press ends when it's let go, even off the pedal" {

@@ -1,8 +1,8 @@
 import test_tabs { BrowserTab, css, open_tab, wait }
 import ./amplifier { Speakers }
 import ./reading {
-  chord, chord_words, heading, open_on_touch_screen, pedals_down, position, press_each,
-  ringing_notes, song_column,
+  chord, chord_words, dismiss_no_sound_warning, heading, open_on_touch_screen, pedals_down,
+  position, press_each, ringing_notes, show_all, song_column,
 }
 import ./silence { NoSpeakers }
 
@@ -101,6 +101,21 @@ test "the song's name lasts through a pedal, but not through a silence or a choi
   }
 
   expect chord(tab) == "F♯"
+}
+
+test "the song's spelling lasts through One player and Show all, until a root is chosen" {
+  set_time_limit(120s)
+  tab = open_with("A#")
+  tab.click(song_column(1))
+  dismiss_no_sound_warning(tab)
+  wait(1s)
+  expect (chord_words(tab), position(tab)) == ("A♯ major", "Fret 6")
+  tab.click("One player")
+  expect tab.is_checked("One player") and chord_words(tab) == "A♯ major"
+  tab.click(show_all(tab))
+  expect (show_all(tab), chord_words(tab)) == ("Show the nearest 5", "A♯ major")
+  tab.click("Root C")
+  expect (chord_words(tab), position(tab)) == ("B♭ major", "Fret 6")
 }
 
 test "a finger chooses a column as it lifts, whether or not another is down" {
@@ -241,6 +256,22 @@ test "the song gives way to a column, and to a change of text, grip, table or ne
   expect marked(tab) == "" and tab.is_visible("Play the song")
   wait(2100ms)
   expect sounding(tab) == if change == "neck" { "at Fret 3" } else { "G at Fret 3" }
+}
+
+test "the song goes on through a choice of chord under Melt into" {
+  set_time_limit(120s)
+  tab = open_tab("/")
+  tab.click("Play the song")
+  dismiss_no_sound_warning(tab)
+  wait(3s)
+  tab.click("Root D")
+  tab.click("minor")
+  for name in ["Em", "C", "D7", "G"] {
+    expect (heading(tab), marked(tab), chord(tab)) == ("D minor", name, name)
+    wait(2s)
+  }
+
+  expect tab.is_visible("Play the song") and chord(tab) == "G"
 }
 
 test "the song and the tune each stop the other" {

@@ -1,6 +1,7 @@
 // Damage to the saved tables costs only the neck that it's in, and the page says which that is.
 import test_tabs { BrowserTab, css, open_tab }
 import ./amplifier { Speakers }
+import ./reading { song_grip }
 import ./silence { NoSpeakers }
 
 with test_tabs, Speakers = NoSpeakers {}
@@ -99,6 +100,33 @@ test "a good save opens with no notice, however it's laid out" {
     tab.reload()
     expect pulls(tab) == ("1", "2") and necks_in_notice(tab) == []
   }
+}
+
+// This is what an earlier build saved, so it mustn't be changed to suit a later one.
+const earlier_save: List<(Text, Text)> = [
+  ("neck", `"c6"`),
+  ("one_player", "true"),
+  ("song", `{"text":"C F","grip":"low"}`),
+  (
+    "tables",
+    `{"e9":{"open_notes":[66,63,68,64,59,56,54,52,50,47],"pulls":[[0,0,0,0,1,0,0,0,0,2],`
+      + `[0,0,1,0,0,1,0,0,0,0],[0,0,0,2,2,0,0,0,0,0],[0,-1,0,0,0,0,0,0,-1,0],`
+      + `[0,0,0,-1,0,0,0,-1,0,0],[0,0,0,1,0,0,0,1,0,0],[1,0,0,0,0,0,1,0,0,0],`
+      + `[0,0,0,0,-1,0,0,0,0,-1]]},"c6":{"open_notes":[62,64,60,57,55,52,48,45,41,36],`
+      + `"pulls":[[0,0,0,0,-1,0,0,0,1,2],[0,1,0,0,0,-1,0,0,0,0],[0,0,2,2,0,0,0,0,0,0],`
+      + `[0,0,0,0,0,0,1,0,-1,-3],[0,0,-1,0,0,0,0,0,0,0],[0,0,1,0,0,0,0,0,0,0],`
+      + `[0,0,0,1,0,0,0,0,0,0],[0,0,0,-1,0,0,0,0,0,0]]}}`,
+  ),
+]
+
+test "an earlier build's tables, neck, song and setting all open" {
+  tab = open_tab("/")
+  for (key, text) in earlier_save { tab.store(:local, key, text) }
+  tab.reload()
+  expect (tab.value("Tuning of string 1"), tab.value("Chords"), song_grip(tab))
+    == ("62", "C F", "Low")
+  expect tab.is_checked("One player") and tab.count(css(".toast")) == 0
+  expect pulls(tab) == ("1", "1")
 }
 
 type Damage = pull_too_long | string_missing | not_a_number | not_a_table | not_json | cut_short
