@@ -2,6 +2,7 @@
 import browser
 import sound
 import widgets/toasts
+import ./keyboard
 import ./player
 import ./setup
 import ./synth { Controls, Synth }
@@ -117,7 +118,7 @@ pub view Amplifier() {
         min="0"
         max="100"
         value={edit @volume_percent}
-        on.keydown={if event.key.starts_with("Arrow") { event.stop_propagation() }}
+        on.keydown={keyboard.key_down_on_volume(event)}
       />
     </label>
   </div>

@@ -3,6 +3,7 @@ import ./amplifier { Amplifier, BrowserSpeakers, Speakers }
 import ./choices
 import ./finder { Finder }
 import ./guitar { Guitar }
+import ./held_pedals
 import ./jukebox { TuneButton }
 import ./keyboard
 import ./pedalboard { Grips, Pedalboard }
@@ -47,11 +48,8 @@ view Page() {
       choices.pointer_up(event)
     }
     on.touchend={choices.touch_end(event)}
-    on.mousedown={keyboard.mouse_down(event)}
-    on.keydown={
-      if not event.repeat { amplifier.wake() }
-      keyboard.key_down(event)
-    }
+    on.mousedown={held_pedals.lift_if_click_hides_releases(event)}
+    on.keydown={keyboard.key_down(event)}
     on.keyup={keyboard.key_up(event)}
   >
     <header class="masthead">

@@ -3,6 +3,7 @@
 import browser
 import ./chords { Chord, Quality }
 import ./finder
+import ./keyboard
 import ./notes { PitchClass }
 import ./recital
 import ./routes { Route }
@@ -40,9 +41,7 @@ pub fn pointer_up(event: PointerEvent) {
   lift = @fingers.lift(event)
   @is_click_spent = lift != :no_tap
   :tap(choice) = lift else return
-
-  // A click would have taken the focus, which may be in a field that keeps the guitar's keys.
-  if document.active_element is some(focused) { focused.blur() }
+  keyboard.give_keys_back()
   act_on(choice)
 }
 

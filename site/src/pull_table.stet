@@ -5,6 +5,7 @@ import extra/data_table
 import ./copedent {
   OpenNote, Pull, StringNumber, all_strings, highest_open_note, longest_pull, lowest_open_note,
 }
+import ./keyboard
 import ./necks { Neck }
 import ./notes
 import ./pedals { Pedal }
@@ -21,12 +22,6 @@ fn columns() -> List<data_table.Column> {
   )
 }
 
-// A list would jump to the option that starts with a typed character. Space and Enter type nothing
-// there: they open a list, and choose from it.
-fn ignore_typing(event: KeyboardEvent) {
-  if event.key is not " " | "Enter" { event.prevent_default() }
-}
-
 pub view PullTable() {
   live table = data_table.table(
     all_strings.map(string => StringRow { string }),
@@ -34,7 +29,10 @@ pub view PullTable() {
     columns(),
   )
 
-  <section class="panel workbench" on.mount={element.on_keypress(key => ignore_typing(key))}>
+  <section
+    class="panel workbench"
+    on.mount={element.on_keypress(key => keyboard.key_press_in_table(key))}
+  >
     <header class="row">
       <hgroup>
         <h2>"What each pedal pulls"</h2>

@@ -81,7 +81,7 @@ view ChordBox() {
     autocorrect="off"
     value={songbook.text}
     on.input={songbook.set_text(value)}
-    on.keydown={keyboard.key_down_in_box(event)}
+    on.keydown={keyboard.key_down_in_song_box(event)}
   ></textarea>
   <small id="song-hint" class="muted">
     "Up to {chart.most_chords} chords, such as G, F#m, Bb7 or Bm7b5. C@8 pins a chord to a fret, from 0 to {steel.last_fret}."
