@@ -3,6 +3,7 @@ import browser
 import sound
 import widgets/toasts
 import ./keyboard
+import ./notices
 import ./player
 import ./setup
 import ./synth { Controls, Synth }
@@ -45,7 +46,7 @@ task report_failure_to_load {
   run while @has_failed_to_load
 
   notice = "The sound couldn't be loaded. Check your connection, and play on to try again."
-  _ = await toasts.show_with_button(notice, "OK", kind: :warning, duration: 0s)
+  await notices.show_standing(notice)
 }
 
 // A browser starts sound only during a click, a tap or a key press, so each of those calls this.

@@ -4,6 +4,7 @@ import storage
 import widgets/toasts
 import ./copedent { Copedent, OpenNote, Pull, StringNumber }
 import ./necks { Neck }
+import ./notices
 import ./pedals { Pedal }
 import ./saves
 
@@ -60,7 +61,7 @@ task report_damage {
     else => "Your saved tables for {Neck.e9.title} and {Neck.c6.title} couldn't be read, so both necks have their standard ones."
   }
 
-  _ = await toasts.show_with_button(notice, "OK", kind: :warning, duration: 0s)
+  await notices.show_standing(notice)
 }
 
 fn change_tables<R: Owned>(make_change: pure fn(edit Tables) -> R) -> R {

@@ -1,9 +1,9 @@
 // The song, which is saved in this browser apart from the tables, and its plan.
 import json { Json }
 import storage
-import widgets/toasts
 import ./chart { Entry, Mistake }
 import ./grips { Grip }
+import ./notices
 import ./setup
 import ./tablature
 
@@ -31,7 +31,7 @@ task report_damage {
   run while @slot.is_unreadable and not @slot.has_failed
 
   notice = "Your saved song couldn't be read, so the page has gone back to its first one."
-  _ = await toasts.show_with_button(notice, "OK", kind: :warning, duration: 0s)
+  await notices.show_standing(notice)
 }
 
 pub fn set_text(typed: Text) { @slot.change(it => it.text = copy typed) }
