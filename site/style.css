@@ -71,8 +71,8 @@ body {
   text-align: center;
 }
 
-.amplifier { --gap: 10px 24px; justify-content: center }
-.amplifier label { align-self: center; margin: 0 }
+.knobs { --gap: 10px 24px; justify-content: center }
+.knobs label { align-self: center; margin: 0 }
 .volume { display: flex; align-items: center; gap: 10px }
 
 .legend { margin: 0; color: var(--muted-foreground); font-size: 0.8rem; text-align: center }

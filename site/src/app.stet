@@ -1,11 +1,11 @@
 import widgets/toasts
-import ./amplifier { Amplifier, BrowserSpeakers, Speakers }
 import ./choices
 import ./finder { Finder }
 import ./guitar { Guitar }
 import ./held_pedals
 import ./jukebox { TuneButton }
 import ./keyboard
+import ./knobs { Knobs }
 import ./pedalboard { Grips, Pedalboard }
 import ./pull_table { NeckChoice, PullTable }
 import ./recital
@@ -13,6 +13,7 @@ import ./setup
 import ./sky { Sky }
 import ./song { SongPanel }
 import ./songbook
+import ./speakers { BrowserSpeakers, Speakers }
 import ./steel { Steel }
 
 with Speakers = BrowserSpeakers {}
@@ -42,9 +43,9 @@ claim never uses Storage.set except [
 view Page() {
   <main
     class="porch dark"
-    on.pointerdown={if not event.touch { amplifier.wake() }}
+    on.pointerdown={if not event.touch { speakers.wake() }}
     on.pointerup={
-      amplifier.wake()
+      speakers.wake()
       choices.pointer_up(event)
     }
     on.touchend={choices.touch_end(event)}
@@ -65,7 +66,7 @@ view Page() {
       <Grips/>
       <Guitar/>
       <Pedalboard/>
-      <Amplifier/>
+      <Knobs/>
       <KeyLegend/>
     </div>
     <Finder/>

@@ -1,7 +1,7 @@
 import test_tabs { css, open_tab, wait }
-import ./amplifier { Speakers }
 import ./reading { chord, point_at_fret, position, press_each, ringing_notes }
 import ./silence { NoSpeakers }
+import ./speakers { Speakers }
 
 with test_tabs, Speakers = NoSpeakers {}
 

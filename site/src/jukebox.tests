@@ -1,8 +1,8 @@
 import test_tabs { open_tab, wait }
-import ./amplifier { Speakers }
 import ./necks { Neck }
 import ./reading { chord, pedals_down, position, song_names }
 import ./silence { NoSpeakers }
+import ./speakers { Speakers }
 
 with test_tabs, Speakers = NoSpeakers {}
 

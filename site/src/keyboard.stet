@@ -12,13 +12,13 @@
 //
 // In the table nothing types, even a key that doesn't play, since that would change a saved pull.
 import browser
-import ./amplifier
 import ./copedent { all_strings }
 import ./grips
 import ./held_pedals
 import ./key_commands
 import ./player
 import ./setup
+import ./speakers
 
 // These are the places of the keys whose latest press played the guitar.
 var played = Set<Text>()
@@ -26,7 +26,7 @@ var played = Set<Text>()
 // The page hears each key that the song's box or Volume hasn't kept.
 pub fn key_down(event: KeyEvent) {
   // A repeat isn't a press. If it were, a held key would keep reloading a sound that has failed.
-  if not event.repeat { amplifier.wake() }
+  if not event.repeat { speakers.wake() }
   held_pedals.lift_if_key_hides_releases(event)
 
   if event.ctrl or event.meta or event.alt { return }

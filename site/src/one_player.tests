@@ -1,11 +1,11 @@
 // The switch that keeps Melt into to the pedals that one player can hold.
 import test_tabs { BrowserTab, css, open_tab, wait }
-import ./amplifier { Speakers }
 import ./reading {
   advice, chord, chord_words, dismiss_no_sound_warning, pedals_down, places, position, press_each,
   ringing_notes, show_all, tab_line,
 }
 import ./silence { NoSpeakers }
+import ./speakers { Speakers }
 
 with test_tabs, Speakers = NoSpeakers {}
 

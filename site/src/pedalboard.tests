@@ -1,9 +1,9 @@
 import test_tabs { css, open_tab, wait }
-import ./amplifier { Speakers }
 import ./reading {
   chord, chord_words, dismiss_no_sound_warning, pedals_down, press_each, ringing_notes,
 }
 import ./silence { NoSpeakers }
+import ./speakers { Speakers }
 
 with test_tabs, Speakers = NoSpeakers {}
 

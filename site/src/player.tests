@@ -1,11 +1,11 @@
 // The proofs stop at the rules. These test that the page passes them the right things.
 import random
 import test_tabs { BrowserTab, css, open_tab, wait }
-import ./amplifier { Speakers }
 import ./copedent { OpenNote, Pull }
 import ./notes
 import ./reading { pedals_down, places, position, press_each, ringing_notes }
 import ./silence { NoSpeakers }
+import ./speakers { Speakers }
 
 with test_tabs, Speakers = NoSpeakers {}
 

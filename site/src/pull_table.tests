@@ -1,7 +1,7 @@
 import test_tabs { css, open_tab }
-import ./amplifier { Speakers }
 import ./reading { chord, pedals_down, places, ringing_notes }
 import ./silence { NoSpeakers }
+import ./speakers { Speakers }
 
 with test_tabs, Speakers = NoSpeakers {}
 

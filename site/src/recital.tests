@@ -1,10 +1,10 @@
 import test_tabs { BrowserTab, css, open_tab, wait }
-import ./amplifier { Speakers }
 import ./reading {
   chord, chord_words, dismiss_no_sound_warning, heading, open_on_touch_screen, pedals_down,
   position, press_each, ringing_notes, show_all, song_column,
 }
 import ./silence { NoSpeakers }
+import ./speakers { Speakers }
 
 with test_tabs, Speakers = NoSpeakers {}
 

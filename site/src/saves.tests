@@ -1,8 +1,8 @@
 // Damage to the saved tables costs only the neck that it's in, and the page says which that is.
 import test_tabs { BrowserTab, css, open_tab }
-import ./amplifier { Speakers }
 import ./reading { song_grip }
 import ./silence { NoSpeakers }
+import ./speakers { Speakers }
 
 with test_tabs, Speakers = NoSpeakers {}
 

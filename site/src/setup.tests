@@ -1,7 +1,7 @@
 // Going back to standard, and undoing that, must never lose anyone's edit.
 import test_tabs { BrowserTab, css, open_tab }
-import ./amplifier { Speakers }
 import ./silence { NoSpeakers }
+import ./speakers { Speakers }
 
 with test_tabs, Speakers = NoSpeakers {}
 

@@ -1,5 +1,5 @@
 // A browser with no sound, for page tests. test/listen.mjs hears the real thing.
-import ./amplifier { Speakers }
+import ./speakers { Speakers }
 
 pub data NoSpeakers {}
 

@@ -1,7 +1,7 @@
 import test_tabs { BrowserTab, css, open_tab, wait }
-import ./amplifier { Speakers }
 import ./reading { press_each }
 import ./silence { NoSpeakers }
+import ./speakers { Speakers }
 
 with test_tabs, Speakers = NoSpeakers {}
 

@@ -1,7 +1,7 @@
 import test_tabs { BrowserTab, css, open_tab }
-import ./amplifier { Speakers }
 import ./reading { pedals_down, position, ringing_notes, song_grip, song_names, tab_line }
 import ./silence { NoSpeakers }
+import ./speakers { Speakers }
 
 with test_tabs, Speakers = NoSpeakers {}
 

@@ -1,8 +1,8 @@
 // Damage to the saved song never costs a table, and damage to the tables never costs the song.
 import test_tabs { BrowserTab, css, open_tab }
-import ./amplifier { Speakers }
 import ./reading { song_grip, tab_line }
 import ./silence { NoSpeakers }
+import ./speakers { Speakers }
 
 with test_tabs, Speakers = NoSpeakers {}
 

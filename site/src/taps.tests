@@ -1,12 +1,12 @@
 // What fingers do on a touch screen, in three parts: taps under Melt into, a finger on the bar, and
 // where the keys go after a touch. recital.tests has the taps on the tab's columns.
 import test_tabs { BrowserTab, css, wait }
-import ./amplifier { Speakers }
 import ./reading {
   chord, heading, open_on_touch_screen, pedals_down, position, press_each, ringing_notes, show_all,
   song_column,
 }
 import ./silence { NoSpeakers }
+import ./speakers { Speakers }
 
 with test_tabs, Speakers = NoSpeakers {}
 

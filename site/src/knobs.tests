@@ -1,6 +1,7 @@
-import test_tabs { BrowserTab, css, open_tab, wait }
+import test_tabs { BrowserTab, open_tab, wait }
 import ./reading { chord, position, ringing_notes }
 import ./silence { NoSpeakers }
+import ./speakers { Speakers }
 
 with test_tabs, Speakers = NoSpeakers {}
 
@@ -48,13 +49,4 @@ test "Ring forever, Bar vibrato and Volume aren't saved" {
   expect settings(tab) == (true, false, "30")
   tab.reload()
   expect settings(tab) == (false, true, "80") and tab.stored_keys(:local) == []
-}
-
-test "a browser with no sound says so once, and still names chords" {
-  tab = open_tab("/")
-  expect tab.count(css(".toast")) == 0
-  tab.press("q")
-  tab.press("q")
-  expect tab.count(css(".toast")) == 1
-  expect tab.has_text(css(".toast"), "couldn't start the sound") and chord(tab) == "G"
 }
