@@ -41,12 +41,12 @@ body {
 .masthead hgroup { margin-inline-end: auto }
 .masthead h1 { color: var(--lamp); font-size: 1.9rem; font-style: italic; line-height: 1.1 }
 
-.tune { min-width: 10.5em }
+.play { min-width: 10.5em }
 
 @media (width < 700px) {
   .masthead { column-gap: 6px }
   .masthead button { padding-inline: 7px; font-size: 0.78rem }
-  .tune { flex: 1 0 auto; min-width: 0 }
+  .play { flex: 1 0 auto; min-width: 0 }
 }
 
 .stage { display: grid; gap: 12px; align-content: start }

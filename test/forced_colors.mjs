@@ -101,7 +101,7 @@ async function tryEverythingAtOnce() {
   assert.deepEqual(await run(unreadableTexts, ":is(.guitar, .pedalboard)"), [], "the labels that can't be read");
 
   await run(`document.querySelector(".song").scrollIntoView()`);
-  assert.equal((await changedBy(() => activate(".song .tune"), ".column")).length, 1, "one column looks current");
+  assert.equal((await changedBy(() => activate(".song .play"), ".column")).length, 1, "one column looks current");
   assert.deepEqual(await run(unreadableTexts, ".tablature"), [], "the marks that can't be read");
   await expectToShow(".line", 50);
 

@@ -14,7 +14,9 @@ const swell_steps = 40
 pub var guitar = Steel(first_fret)
 pub var is_sustained = false
 
-// This counts the picks, mutes, pedal changes and placings of the bar.
+// The tune and the song give way when this changes under them. It counts the picks, mutes, pedal
+// changes and placings of the bar, whoever makes them. A slide's steps, fading and swelling aren't
+// counted, since they go on by themselves between moves.
 pub var touches = 0
 
 pub live bar = @guitar.bar

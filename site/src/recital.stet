@@ -1,5 +1,6 @@
 // Plays the song's columns on the guitar.
 import ./copedent { all_strings }
+import ./performances { PlayButton, performance }
 import ./player
 import ./readout
 import ./setup
@@ -9,8 +10,7 @@ const column_time = 2s
 
 var reached = 0
 
-// Any touch of the guitar beyond this count wasn't the song's.
-var own_touches = 0
+live song = performance(play.running, on.end: play.stop())
 
 pub live current: Int? = if play.running { @reached } else { none }
 
@@ -23,7 +23,7 @@ pub fn hear(index: Int) {
   readout.name_as(column.entry)
 }
 
-pub action play() {
+action play() {
   skip if running
 
   columns = songbook.arranged.columns
@@ -34,25 +34,23 @@ pub action play() {
   for index in 0..columns.size {
     @reached = index
     hear(index)
-    @own_touches = player.touches
-    await sleep(column_time)
+    await @song.let_ring(column_time)
   }
 }
 
-pub fn stop() {
-  play.stop()
-  player.lift_off()
-}
-
-// The tune touches the guitar too, so this also stops the song when that starts.
-task give_way {
-  run while player.touches != @own_touches
-
-  play.stop()
-}
-
+// The plan that's being played is out of date after any of these.
 task give_way_to_edits {
   restart on songbook.text, songbook.grip, setup.neck, setup.copedent
 
   play.stop()
+}
+
+pub view SongButton() {
+  <PlayButton
+    piece={@song}
+    play_label="Play the song"
+    stop_label="Stop the song"
+    disabled={songbook.arranged.columns.is_empty()}
+    on.play={play()}
+  />
 }

@@ -1,12 +1,11 @@
 // The panel where a song's chords are typed, and shown as tab.
-import icons { Icon }
 import ./chart { Mistake }
 import ./choices { ChoiceButton, ChoicePanel }
 import ./copedent { all_strings }
 import ./directions
 import ./grips { Grip }
 import ./keyboard
-import ./recital
+import ./recital { SongButton }
 import ./setup
 import ./songbook
 import ./steel
@@ -24,7 +23,7 @@ pub view SongPanel() {
     <header class="row">
       <h2>"Song"</h2>
       <GripChoice/>
-      <PlayButton/>
+      <SongButton/>
     </header>
     <ChordBox/>
     if songbook.mistake is some(mistake) {
@@ -42,20 +41,6 @@ pub view SongPanel() {
       </ol>
     }
   </ChoicePanel>
-}
-
-view PlayButton() {
-  <button
-    class="tune"
-    disabled={songbook.arranged.columns.is_empty()}
-    on.click={if recital.play.running { recital.stop() } else { recital.play() }}
-  >
-    if recital.play.running {
-      <Icon name={icons.square}/>"Stop the song"
-    } else {
-      <Icon name={icons.play}/>"Play the song"
-    }
-  </button>
 }
 
 view GripChoice() {
