@@ -15,6 +15,7 @@ import ./song { SongPanel }
 import ./songbook
 import ./speakers { BrowserSpeakers, Speakers }
 import ./steel { Steel }
+import ./suggestions
 
 with Speakers = BrowserSpeakers {}
 
@@ -36,7 +37,7 @@ claim never uses Storage.set except [
   setup.choose_neck,
   songbook.set_text,
   songbook.choose_grip,
-  finder.toggle_one_player,
+  suggestions.toggle_one_player,
 ]
 
 // A finger counts as a press only when it lifts, so that's when it can start the sound.

@@ -1,12 +1,13 @@
 // Buttons that take a tap whatever the other fingers are doing. They all share one record of the
 // fingers, since the first half of a double tap may bring another panel under the second.
 import browser
+import ./asked
 import ./chords { Chord, Quality }
-import ./finder
 import ./keyboard
 import ./notes { PitchClass }
 import ./recital
 import ./routes { Route }
+import ./suggestions
 import ./taps { Taps }
 
 pub type Choice =
@@ -27,11 +28,11 @@ fn act_on(choice: Choice) {
   claim before recital.hear(index) { choice == :column(index) }
 
   match choice {
-    :root(root) => finder.ask_for(Chord { ..finder.wanted, root })
-    :quality(quality) => finder.ask_for(Chord { ..finder.wanted, quality })
-    :route(route) => finder.follow(route)
-    :list_length => finder.toggle_list_length()
-    :one_player => finder.toggle_one_player()
+    :root(root) => asked.ask_for(Chord { ..asked.wanted, root })
+    :quality(quality) => asked.ask_for(Chord { ..asked.wanted, quality })
+    :route(route) => suggestions.follow(route)
+    :list_length => suggestions.toggle_list_length()
+    :one_player => suggestions.toggle_one_player()
     :column(index) => recital.hear(index)
   }
 }

@@ -1,7 +1,7 @@
-import ./finder
 import ./frets
 import ./player
 import ./steel { BarPosition, Fret, all_frets, cents_per_fret, last_fret }
+import ./suggestions
 import ./taps
 
 // A resting finger is never quite still. This is in pixels.
@@ -80,7 +80,7 @@ view FretLine(fret: Fret) {
   >
     <span>"{fret}"</span>
   </div>
-  if finder.listed.find_where(route => route.fret == fret) is some(i) {
+  if suggestions.listed.find_where(route => route.fret == fret) is some(i) {
     <span class="rank pin" style.left="{frets.percent_at(cents)}%">"{i + 1}"</span>
   }
   if is_marked {

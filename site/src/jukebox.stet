@@ -1,8 +1,8 @@
 // Plays a tune on the guitar, with the same moves that a person has.
+import ./asked
 import ./pedals { Pedals }
 import ./performances { PlayButton, performance }
 import ./player
-import ./readout
 import ./setup
 import ./tunes { Move }
 
@@ -12,7 +12,7 @@ action play() {
   skip if running
 
   moves = tunes.for_neck(setup.neck)
-  readout.forget_song()
+  asked.forget_song()
   player.put_bar_on(moves[0].fret)
   for move in moves {
     make(move)

@@ -1,8 +1,8 @@
 // Plays the song's columns on the guitar.
+import ./asked
 import ./copedent { all_strings }
 import ./performances { PlayButton, performance }
 import ./player
-import ./readout
 import ./setup
 import ./songbook
 
@@ -20,7 +20,7 @@ pub fn hear(index: Int) {
   route = column.route else return player.mute(all_strings)
   player.follow(route)
   player.pick(player.guitar.fading_among(route.strings))
-  readout.name_as(column.entry)
+  asked.name_as(column.entry)
 }
 
 action play() {
