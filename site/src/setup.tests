@@ -1,5 +1,7 @@
 // Going back to standard, and undoing that, must never lose anyone's edit.
+import json
 import test_tabs { BrowserTab, css, open_tab }
+import ./saves { Tables }
 import ./silence { NoSpeakers }
 import ./speakers { Speakers }
 

@@ -1,4 +1,4 @@
-// The ways from the ringing strings to the chord that's wanted, and the saved setting of One player.
+// The ways from the ringing strings to the wanted chord, and the saved setting of One player.
 import storage
 import ./asked
 import ./player
