@@ -7,7 +7,8 @@ import ./steel { BarPosition, Fret, Steel, all_frets, cents_per_fret, last_fret 
 
 part proofs/routes
 
-// Where to put the bar and the pedals, and the strings that go on ringing there.
+// Where to put the bar and the pedals, and the strings that go on ringing there. This is what the
+// page shows and plays, for a suggestion or a column. The song's planner has its own form, Voicing.
 pub data Route { fret: Fret, down: Pedals, strings: List<StringNumber> }
 
 pub fn Route.reaches(self, chord: Chord, copedent: Copedent) -> Bool {

@@ -9,6 +9,9 @@ import ./string_sets { StringSet }
 
 part proofs/voicings
 
+// This is a Route in the planner's form. A suggestion starts from the strings that are ringing, so
+// a list suits it. The planner chooses among all 1,024 sets of strings, so it keeps each as bits,
+// which are quick to copy and to compare with the grip. A finished plan is turned into Routes.
 pub data Voicing { fret: Fret, down: Pedals, strings: StringSet }
 
 pub fn Voicing.route(self) -> Route { Route { fret: @fret, down: @down, strings: @strings.list() } }
