@@ -58,7 +58,11 @@ async function tryThreePressesWith(fault, pick) {
 
 async function tryAPressBeforeTheFailureIsKnown() {
   await visitAfresh();
-  const stalled = new Promise((resolve) => (network.fault = resolve));
+
+  // The browser may still ask for the page's icon, and stalling that would test nothing.
+  const stalled = new Promise((resolve) => {
+    network.fault = (response) => (response.req.url.includes("/audio-") ? resolve(response) : refuse(response));
+  });
   await pressQ();
   const response = await stalled;
   network.fault = null;
